@@ -1,0 +1,109 @@
+// Polynomials whose coefficients are bits. Bit i of a number is the coefficient of x^i, so adding
+// two of them is an exclusive or.
+
+pub const max_degree = 32
+
+// A polynomial of degree 1 to 32. Its remainders fit in 32 bits, and their products in 64.
+pub type Modulus = u64 where 2 <= it < 1 << (max_degree + 1)
+
+// The polynomial 0 has degree -1.
+pub fn degree(polynomial: u64) -> Int { polynomial.bit_width() - 1 }
+
+pub fn remainder(dividend: u64, modulus: Modulus) -> u32 {
+  var rest = dividend
+  for shift in reverse 0..64 - degree(modulus) {
+    if (rest >> (shift + degree(modulus))) & 1 == 1 { rest ^= modulus << shift }
+  }
+
+  u32(rest)
+}
+
+pub fn multiply(a: u32, b: u32, modulus: Modulus) -> u32 {
+  var product = u64(0)
+  for shift in 0..32 {
+    if (b >> shift) & 1 == 1 { product ^= u64(a) << shift }
+  }
+
+  remainder(product, modulus)
+}
+
+// Returns the remainder of x^exponent.
+pub fn power_of_x(exponent: Size, modulus: Modulus) -> u32 {
+  var power = u32(1)
+  for bit in reverse 0..u64(exponent).bit_width() {
+    power = multiply(power, power, modulus)
+    if (exponent >> bit) & 1 == 1 { power = remainder(u64(power) << 1, modulus) }
+  }
+
+  power
+}
+
+// Divides by Euclid's algorithm. Returns none if the divisor shares a factor with the modulus.
+// The quotient isn't reduced, since a caller with tables can do that faster than `remainder`.
+pub fn divide(dividend: u32, divisor: u32, modulus: Modulus) -> u64? {
+  // Under the modulus, quotient * divisor stays equal to rest * dividend. So does the other pair.
+  var rest = u64(divisor), quotient = u64(dividend)
+  var other_rest: u64 = modulus, other_quotient = u64(0)
+  while rest > 1 {
+    if rest < other_rest {
+      swap(edit rest, edit other_rest)
+      swap(edit quotient, edit other_quotient)
+    }
+
+    shift = degree(rest) - degree(other_rest)
+    rest ^= other_rest << shift
+    quotient ^= other_quotient << shift
+  }
+
+  if rest == 1 { quotient } else { none }
+}
+
+// This is Ben-Or's test: any factor of degree d also divides x^(2^d) + x.
+pub fn is_irreducible(modulus: Modulus) -> Bool {
+  for factor_degree in 1..=degree(modulus) / 2 {
+    if divide(1, power_of_x(1 << factor_degree, modulus) ^ 0b10, modulus) is none { return false }
+  }
+
+  true
+}
+
+// Returns the least positive exponent that makes a power of x equal to 1. Returns none if the
+// modulus has factors, or is x itself.
+pub fn period(modulus: Modulus) -> Size? {
+  if modulus & 1 == 0 or not is_irreducible(modulus) { return none }
+
+  // The period divides the number of remainders that aren't 0.
+  var exponent: Size = (1 << degree(modulus)) - 1
+  for prime in prime_factors(exponent) {
+    if power_of_x(exponent / prime, modulus) == 1 { exponent /= prime }
+  }
+
+  exponent
+}
+
+// Returns the lowest polynomial of a degree whose period is the longest possible.
+pub fn lowest_primitive(of_degree: Int) -> Modulus {
+  require 1 <= of_degree <= max_degree
+
+  for candidate in (1 << of_degree) + 1..2 << of_degree by 2 {
+    if period(u64(candidate)) == (1 << of_degree) - 1 { return u64(candidate) }
+  }
+
+  panic("every degree has a primitive polynomial")
+}
+
+// Lists each prime as many times as it divides the number.
+fn prime_factors(number: Size) -> List<Int> {
+  var primes = List<Int>(), rest = number, candidate = 2
+  while candidate * candidate <= rest {
+    if rest % candidate == 0 {
+      primes.push(candidate)
+      rest /= candidate
+    } else {
+      candidate += 1
+    }
+  }
+
+  if rest > 1 { primes.push(rest) }
+  primes
+}
