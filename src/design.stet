@@ -1,0 +1,100 @@
+// Chooses and checks the two polynomials of a Fire code.
+//
+// Fire's theorem: take x^c + 1 with c >= 2b - 1, and an irreducible polynomial of degree m >= b
+// whose period e doesn't divide c. In a frame of up to lcm(c, e) bits, no two bursts of up to b
+// bits leave the same pair of remainders.
+
+import ./gf2
+
+// Each remainder is kept in one machine word, which sets these limits.
+pub const max_burst_bits = 32
+pub const max_ring_bits = 2 * max_burst_bits - 1
+
+pub type BurstBits = Int where 1 <= it <= max_burst_bits
+pub type RingBits = Int where 1 <= it <= max_ring_bits
+
+// The ring polynomial is x^ring_bits + 1. Bit i of `field` is the other's coefficient of x^i.
+pub data Polynomials { ring_bits: Int, field: u64 }
+
+// A case that holds a number has the limit that was passed.
+pub type SetupError =
+  | burst_out_of_range
+  | ring_too_short(Int)
+  | ring_too_long(Int)
+  | field_degree_too_low(Int)
+  | field_degree_too_high(Int)
+  | field_has_factors
+  | field_divides_ring
+  | frame_too_short(Int)
+  | frame_too_long(Int)
+
+SetupError is Shown {
+  fn text(self) -> Text {
+    match self {
+      :burst_out_of_range => "the burst length must be from 1 to {max_burst_bits} bits"
+      :ring_too_short(least) => "this burst length needs a ring of at least {least} bits"
+      :ring_too_long(most) => "the ring can have at most {most} bits"
+      :field_degree_too_low(least) => "the field polynomial needs a degree of at least {least}"
+      :field_degree_too_high(most) => "the field polynomial can have a degree of at most {most}"
+      :field_has_factors => "the field polynomial must be irreducible, with a constant term of 1"
+      :field_divides_ring => "the field polynomial must not divide the ring polynomial"
+      :frame_too_short(least) => "the frame needs at least {least} bits to have room for data"
+      :frame_too_long(most) => "the polynomials can only protect a frame of up to {most} bits"
+    }
+  }
+}
+
+// Lengths and polynomials that meet the conditions of Fire's theorem.
+pub type Design {
+  pub readonly frame_bits: Size,
+  pub readonly burst_bits: BurstBits,
+  pub readonly ring_bits: RingBits,
+  pub readonly field: gf2.Modulus,
+}
+
+pub fn Design.check_bits(self) -> Size { @ring_bits + gf2.degree(@field) }
+
+pub fn check(frame_bits: Int, burst_bits: Int, polynomials: Polynomials) -> Design {
+  Polynomials { ring_bits, field } = polynomials
+  if not 1 <= burst_bits <= max_burst_bits { fail SetupError.burst_out_of_range }
+  if ring_bits < 2 * burst_bits - 1 { fail SetupError.ring_too_short(2 * burst_bits - 1) }
+  if ring_bits > max_ring_bits { fail SetupError.ring_too_long(max_ring_bits) }
+
+  degree = gf2.degree(field)
+  if degree < burst_bits { fail SetupError.field_degree_too_low(burst_bits) }
+  if degree > gf2.max_degree { fail SetupError.field_degree_too_high(gf2.max_degree) }
+  period = gf2.period(field) else fail SetupError.field_has_factors
+  if ring_bits % period == 0 { fail SetupError.field_divides_ring }
+
+  longest = longest_frame(ring_bits, period)
+  if frame_bits > longest { fail SetupError.frame_too_long(longest) }
+  if frame_bits <= ring_bits + degree { fail SetupError.frame_too_short(ring_bits + degree + 1) }
+  Design { frame_bits, burst_bits, ring_bits, field }
+}
+
+// Takes the shortest ring, and the lowest primitive polynomial that's enough for the frame.
+// A sender and a receiver choose separately, so changing this would change the wire format.
+pub fn choose(frame_bits: Int, burst_bits: Int) -> Design {
+  if not 1 <= burst_bits <= max_burst_bits { fail SetupError.burst_out_of_range }
+  ring_bits = 2 * burst_bits - 1
+
+  // A higher degree can cover less, if its period shares a factor with the ring's length.
+  var longest_seen = 0
+  for degree in burst_bits..=gf2.max_degree {
+    period = (1 << degree) - 1
+    longest = longest_frame(ring_bits, period)
+    if ring_bits % period != 0 and frame_bits <= longest {
+      field = gf2.lowest_primitive(degree)
+      return check(frame_bits, burst_bits, Polynomials { ring_bits, field })
+    }
+
+    longest_seen = max(longest_seen, longest)
+  }
+
+  fail SetupError.frame_too_long(longest_seen)
+}
+
+// Both remainders repeat after the least common multiple of their periods.
+fn longest_frame(ring_bits: RingBits, period: Size) -> Size {
+  ring_bits * (period / period.gcd(ring_bits))
+}

@@ -1,0 +1,60 @@
+// The code on GSM's control channels: (x^23 + 1)(x^17 + x^3 + 1).
+const gsm = Polynomials { ring_bits: 23, field: 0x2_0009 }
+
+test "the textbook (279, 265) code is chosen for bursts of 5 bits" {
+  design = choose(279, 5)
+  expect design.ring_bits == 9 and design.field == 0b10_0101 and design.check_bits() == 14
+  expect choose(280, 5).check_bits() == 16
+}
+
+test "a frame that's one bit too long for its polynomials is refused" {
+  expect check(3_014_633, 12, gsm).check_bits() == 40
+  expect check(3_014_634, 12, gsm) fails :frame_too_long(3_014_633)
+
+  // The periods 15 and 51 share a factor, and this polynomial isn't primitive.
+  aes = Polynomials { ring_bits: 15, field: 0x11b }
+  expect check(255, 8, aes).frame_bits == 255
+  expect check(256, 8, aes) fails :frame_too_long(255)
+}
+
+test "a frame that's too long for any choice is refused, with the longest that isn't" {
+  expect choose(Int.max_value(), 32) fails :frame_too_long(90_194_313_195)
+  expect choose(90_194_313_195, 32).check_bits() == 95
+
+  // Degree 31 covers more than degree 32 here.
+  expect choose(6_442_450_942, 2) fails :frame_too_long(6_442_450_941)
+  expect choose(6_442_450_941, 2).check_bits() == 34
+}
+
+test "a frame needs room for data" {
+  expect check(each(Int.min_value(), 0, 40), 12, gsm) fails :frame_too_short(41)
+  expect check(41, 12, gsm).frame_bits == 41
+  expect choose(3, 2) fails :frame_too_short(7)
+}
+
+test "a burst length that's out of range is refused" {
+  burst_bits = each(Int.min_value(), 0, 33, Int.max_value())
+  expect choose(1000, burst_bits) fails :burst_out_of_range
+  expect check(1000, burst_bits, gsm) fails :burst_out_of_range
+}
+
+test "polynomials that don't make a Fire code are refused" {
+  expect check(224, 12, Polynomials { ..gsm, ring_bits: 22 }) fails :ring_too_short(23)
+  expect check(224, 12, Polynomials { ..gsm, ring_bits: 64 }) fails :ring_too_long(63)
+  expect check(224, 12, Polynomials { ..gsm, field: 0x805 }) fails :field_degree_too_low(12)
+  expect check(224, 12, Polynomials { ..gsm, field: 0 }) fails :field_degree_too_low(12)
+  expect check(224, 12, Polynomials { ..gsm, field: 1 << 33 }) fails :field_degree_too_high(32)
+  expect check(224, 12, Polynomials { ..gsm, field: 0x2_0001 }) fails :field_has_factors
+  expect check(224, 1, Polynomials { ..gsm, field: 0b10 }) fails :field_has_factors
+  expect check(14, 3, Polynomials { ring_bits: 14, field: 0b1011 }) fails :field_divides_ring
+}
+
+test "a choice is only ever refused for its frame length" (frame_bits: Int, burst_bits: BurstBits) {
+  design = choose(frame_bits, burst_bits) catch e {
+    expect (e is :frame_too_short(least) and frame_bits < least)
+      or (e is :frame_too_long(most) and frame_bits > most)
+    return
+  }
+
+  expect design.frame_bits == frame_bits and design.burst_bits == burst_bits
+}
