@@ -1,0 +1,29 @@
+// Codes and frames that several test files use.
+
+import firecode { Code, Polynomials }
+import random
+import ./plain
+
+// The code on GSM's control channels: (x^23 + 1)(x^17 + x^3 + 1).
+pub const gsm = Polynomials { ring_bits: 23, field: 0x2_0009 }
+
+// Draws a code with any ring that's allowed, and any irreducible polynomial, primitive or not.
+pub fn random_code(edit rng: random.Rng, max_burst_bits: Int, max_frame_bits: Int) -> Code {
+  burst_bits = 1 + rng.below(max_burst_bits)
+  loop {
+    ring_bits = 2 * burst_bits - 1 + excess(edit rng, 64 - 2 * burst_bits)
+    degree = burst_bits + excess(edit rng, 32 - burst_bits)
+    field = u64((1 << degree) | rng.below(1 << degree) | 1)
+    frame_bits = 1 + rng.below(max_frame_bits)
+    return Code.new(frame_bits, burst_bits, Polynomials { ring_bits, field }) catch _ { continue }
+  }
+}
+
+// Polynomials that are only just long enough are the likeliest to go wrong, so they come up often.
+fn excess(edit rng: random.Rng, most: Int) -> Int {
+  rng.below(1 + if rng.chance(0.5) { min(most, 1) } else { most })
+}
+
+pub fn generator_of(code: Code) -> List<Bool> {
+  plain.generator(code.polynomials().ring_bits, code.polynomials().field)
+}

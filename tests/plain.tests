@@ -1,0 +1,29 @@
+// A slow, obvious Fire code to check the package against. It keeps one Bool for each bit, divides
+// by the whole generator polynomial, and shares no code with the package.
+
+pub fn bits_of(bytes: [u8]) -> List<Bool> {
+  List.filled_by(8 * bytes.size, at => (bytes[at / 8] >> (7 - at % 8)) & 1 == 1)
+}
+
+// Returns the coefficients of (x^ring_bits + 1) * field, highest first.
+pub fn generator(ring_bits: Int, field: u64) -> List<Bool> {
+  terms = field.to_radix(2).bytes.map(digit => digit == '1')
+  var product = terms + List.filled(ring_bits, false)
+  for at, term in terms { product[at + ring_bits] = product[at + ring_bits] != term }
+  product
+}
+
+// This is long division, as it's done by hand.
+pub fn remainder(bits: [Bool], divisor: [Bool]) -> List<Bool> {
+  var rest = copy bits
+  for start in 0..=bits.size - divisor.size {
+    if not rest[start] { continue }
+    for at, term in divisor { rest[start + at] = rest[start + at] != term }
+  }
+
+  copy rest.last_items(divisor.size - 1)
+}
+
+pub fn seal(data: [Bool], divisor: [Bool]) -> List<Bool> {
+  data + remainder(data + List.filled(divisor.size - 1, false), divisor)
+}
