@@ -8,21 +8,29 @@ pub module
 
 import ./src/design { Design }
 import ./src/field { Field, Multiplier }
-import ./src/ring { Ring }
+import ./src/logarithm { Logarithms }
+import ./src/ring { Ring, Trapped }
 import ./src/wire
 
+pub type BurstBits = design.BurstBits
 pub type Polynomials = design.Polynomials
 pub type SetupError = design.SetupError
 
-pub type FrameError = wrong_size
+pub type FrameError = wrong_size | not_a_burst | outside_frame
 
 FrameError is Shown {
   fn text(self) -> Text {
     match self {
       :wrong_size => "the frame has the wrong number of bytes"
+      :not_a_burst => "the damage isn't a single burst that's short enough to mend"
+      :outside_frame => "the damage looks like a burst, but not one that lies inside the frame"
     }
   }
 }
+
+// A run of `length` bits whose first and last are bad. `start` counts from the first bit that was
+// sent, which is 0. Written in binary, `pattern` has a 1 for each bad bit, in the order they came.
+pub data Burst { start: Size, length: BurstBits, pattern: u32 }
 
 // A code for frames of one length. It holds its own tables, and never changes.
 pub type Code {
@@ -30,6 +38,7 @@ pub type Code {
   ring: Ring,
   field: Field,
   ring_divider: Multiplier<8>,  // Divides a residue by that of x^c + 1.
+  turns: Logarithms,            // To the base x^c, which is one whole turn of the ring.
 }
 
 type Remainders { ring: u64, residue: u32 }
@@ -49,6 +58,7 @@ pub fn Code.new(frame_bits: Int, burst_bits: Int, polynomials: Polynomials? = no
     ring: Ring.new(checked.ring_bits),
     field,
     ring_divider: field.divider(field.residue((u64(1) << checked.ring_bits) | 1)),
+    turns: Logarithms.new(field, checked.ring_bits),
   }
 }
 
@@ -78,6 +88,27 @@ pub fn Code.seal(self, edit frame: [u8]) fails FrameError {
   last = @frame_bits() - 1
   wire.flip(edit frame, found.ring ^ multiple, last)
   wire.flip(edit frame, multiple, last - @ring.bits)
+}
+
+// Finds the burst that damaged a frame, or returns none if its check bits are right.
+pub fn Code.locate(self, frame: [u8]) -> Burst? fails FrameError {
+  if frame.size != @frame_bytes() { fail :wrong_size }
+  found = @remainders(frame)
+  if found.ring == 0 and found.residue == 0 { return none }
+
+  // A burst that's short enough can't be a multiple of either polynomial.
+  if found.residue == 0 { fail :not_a_burst }
+  Trapped { pattern, offset } = @ring.trap(found.ring, @design.burst_bits) else fail :not_a_burst
+  length = u64(pattern).bit_width()
+
+  // The damage is pattern * x^(offset + c * turns), and the ring can't tell how many turns that is.
+  // Dividing the known part out of the field's remainder leaves x^(c * turns).
+  power = @field.divide(found.residue, @field.shifted_residue(pattern, offset))
+
+  // Each turn moves the burst c bits toward the frame's first bit, which it mustn't pass.
+  latest_start = @frame_bits() - offset - length
+  turns = @turns.find(power, latest_start / @ring.bits) else fail :outside_frame
+  Burst { start: latest_start - turns * @ring.bits, length, pattern }
 }
 
 // Runs the frame through both registers in one pass, a word at a time.

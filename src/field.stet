@@ -42,8 +42,21 @@ pub inline fn Field.shift_in(self, register: u64, word: u64) -> u64 {
 
 pub fn Field.residue(self, register: u64) -> u32 { @word_shift.times(register) }
 
-// Returns a table that divides a residue by another, which mustn't be 0.
-pub fn Field.divider(self, residue: u32) -> Multiplier<8> {
-  inverse = gf2.divide(1, residue, @modulus) else panic("only 0 has no inverse in a field")
+// Returns the residue of pattern * x^shift.
+pub fn Field.shifted_residue(self, pattern: u32, shift: Size) -> u32 {
+  require shift < 64
+
+  // The high word takes two shifts, since one of 64 bits isn't allowed.
+  @residue(@shift_in((u64(pattern) >> 1) >> (63 - shift), u64(pattern) <<% shift))
+}
+
+// Returns the residue of a quotient, given those of its parts. The divisor mustn't be 0.
+pub fn Field.divide(self, dividend: u32, divisor: u32) -> u32 {
+  @residue(gf2.divide(dividend, divisor, @modulus) else panic("only 0 has no inverse in a field"))
+}
+
+// Returns a table that divides by a remainder, which mustn't be 0.
+pub fn Field.divider(self, divisor: u32) -> Multiplier<8> {
+  inverse = gf2.divide(1, divisor, @modulus) else panic("only 0 has no inverse in a field")
   Multiplier<8>.new(gf2.remainder(inverse, @modulus), @modulus)
 }

@@ -1,7 +1,7 @@
 // Remainders by x^c + 1. Since x^c is 1 there, multiplying by x rotates a register of c bits, and
 // no table is needed.
 
-import ./design { RingBits }
+import ./design { BurstBits, RingBits }
 
 pub type Ring {
   pub readonly bits: RingBits,
@@ -25,6 +25,27 @@ pub fn Ring.remainder(self, register: u64) -> u64 {
   }
 
   rest
+}
+
+// A burst's pattern, whose lowest bit is 1, and the power of x that the bit stands at modulo c.
+pub data Trapped { pattern: u32, offset: Size }
+
+// Rotates the register until all its ones sit in the lowest `burst_bits`, stopping only where a one
+// is at the bottom. Returns none if they never do.
+pub fn Ring.trap(self, remainder: u64, burst_bits: BurstBits) -> Trapped? {
+  var untried = remainder
+  while untried != 0 {
+    offset = untried.trailing_zeros()
+    register = @rotate_down(remainder, offset)
+    if register >> burst_bits == 0 { return Trapped { pattern: u32(register), offset } }
+    untried &= untried - 1
+  }
+
+  none
+}
+
+fn Ring.rotate_down(self, register: u64, count: Size) -> u64 {
+  ((register >> count) | (register <<% (@bits - count))) & low_bits(@bits)
 }
 
 fn low_bits(count: Int) -> u64 { (u64(1) << count) - 1 }

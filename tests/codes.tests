@@ -1,6 +1,6 @@
 // Codes and frames that several test files use.
 
-import firecode { Code, Polynomials }
+import firecode { Burst, Code, Polynomials }
 import random
 import ./plain
 
@@ -26,4 +26,35 @@ fn excess(edit rng: random.Rng, most: Int) -> Int {
 
 pub fn generator_of(code: Code) -> List<Bool> {
   plain.generator(code.polynomials().ring_bits, code.polynomials().field)
+}
+
+pub fn random_frame(edit rng: random.Rng, code: Code) -> List<u8> {
+  var frame = rng.bytes(code.frame_bytes())
+  code.seal(edit frame)
+  frame
+}
+
+pub fn random_burst(edit rng: random.Rng, code: Code) -> Burst {
+  length = if rng.chance(0.5) { code.burst_bits() } else { 1 + rng.below(code.burst_bits()) }
+  pattern = u32((1 << (length - 1)) | rng.below(1 << length) | 1)
+  Burst { start: rng.below(code.frame_bits() - length + 1), length, pattern }
+}
+
+// Lists every burst that the code is meant to mend.
+pub fn every_burst(code: Code) -> List<Burst> {
+  var bursts = List<Burst>()
+  for pattern in 1..1 << code.burst_bits() by 2 {
+    length = u64(pattern).bit_width()
+    for start in 0..=code.frame_bits() - length {
+      bursts.push(Burst { start, length, pattern: u32(pattern) })
+    }
+  }
+
+  bursts
+}
+
+pub fn damaged(frame: [u8], burst: Burst) -> List<u8> {
+  var received = copy frame
+  plain.flip(edit received, burst.start, burst.pattern)
+  received
 }

@@ -24,6 +24,13 @@ pub fn remainder(bits: [Bool], divisor: [Bool]) -> List<Bool> {
   copy rest.last_items(divisor.size - 1)
 }
 
+pub fn flip(edit bytes: [u8], start: Int, pattern: u32) {
+  for index, digit in u64(pattern).to_radix(2).bytes {
+    at = start + index
+    if digit == '1' { bytes[at / 8] ^= u8(1) << (7 - at % 8) }
+  }
+}
+
 pub fn seal(data: [Bool], divisor: [Bool]) -> List<Bool> {
   data + remainder(data + List.filled(divisor.size - 1, false), divisor)
 }
