@@ -10,11 +10,13 @@ import ./src/design { Design }
 import ./src/field { Field, Multiplier }
 import ./src/logarithm { Logarithms }
 import ./src/ring { Ring, Trapped }
+import ./src/tally as counts
 import ./src/wire
 
 pub type BurstBits = design.BurstBits
 pub type Polynomials = design.Polynomials
 pub type SetupError = design.SetupError
+pub type Tally = counts.Tally
 
 pub type FrameError = wrong_size | not_a_burst | outside_frame
 
@@ -88,6 +90,25 @@ pub fn Code.seal(self, edit frame: [u8]) fails FrameError {
   last = @frame_bits() - 1
   wire.flip(edit frame, found.ring ^ multiple, last)
   wire.flip(edit frame, multiple, last - @ring.bits)
+}
+
+// Mends a frame in place, and counts it in the tally. Returns the burst that it undid, or none if
+// the frame was clean. A frame that's rejected is left as it came.
+pub fn Code.mend(self, edit frame: [u8], edit tally: Tally) -> Burst? fails FrameError {
+  located = @locate(frame) catch e {
+    counts.count_rejected(edit tally)
+    fail e
+  }
+
+  match located {
+    none => counts.count_clean(edit tally)
+    some(burst) => {
+      wire.flip(edit frame, burst.pattern, burst.start + burst.length - 1)
+      counts.count_burst(edit tally, burst.length)
+    }
+  }
+
+  located
 }
 
 // Finds the burst that damaged a frame, or returns none if its check bits are right.

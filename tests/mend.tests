@@ -1,0 +1,86 @@
+import firecode { Burst, Code, Tally }
+import random
+import ./codes { damaged, every_burst, generator_of, gsm, random_burst, random_code, random_frame }
+import ./plain
+
+test "every burst is mended, in the data or the check bits, and tallied by its length" {
+  code = Code.new(64, 8)
+  var rng = random.new(1), tally = Tally.new()
+  sent = random_frame(edit rng, code)
+  for burst in every_burst(code) {
+    var frame = damaged(sent, burst)
+    expect code.mend(edit frame, edit tally) == burst
+    expect frame == sent
+  }
+
+  // A burst's first and last bits are bad, and those between may be either.
+  expect tally.bursts(1) == 64
+  for length in 2..=8 {
+    expect tally.bursts(length) == (65 - length) * (1 << (length - 2))
+  }
+
+  for length in 9..=32 { expect tally.bursts(length) == 0 }
+  expect tally.clean == 0 and tally.rejected == 0
+}
+
+test "a burst is mended under any polynomials" (seed: u64) {
+  var rng = random.new(seed), tally = Tally.new()
+  code = random_code(edit rng, 32, 1000)
+  sent = random_frame(edit rng, code)
+  burst = random_burst(edit rng, code)
+  var frame = damaged(sent, burst)
+
+  expect code.mend(edit frame, edit tally) == burst
+  expect frame == sent and tally.bursts(burst.length) == 1 and tally.frames() == 1
+}
+
+test "noise is either left alone or made into a sealed frame by one short burst" (seed: u64) {
+  var rng = random.new(seed), tally = Tally.new()
+  code = random_code(edit rng, 4, 120)
+  for _ in 0..8 {
+    received = rng.bytes(code.frame_bytes())
+    var frame = copy received
+    located = code.mend(edit frame, edit tally) catch _ {
+      expect frame == received
+      continue
+    }
+
+    expect not plain.remainder(plain.bits_of(frame)[..code.frame_bits()], generator_of(code))
+      .has(true)
+    if located is some(burst) {
+      expect burst.length <= code.burst_bits() and burst.start + burst.length <= code.frame_bits()
+      expect frame == damaged(received, burst)
+    } else {
+      expect frame == received
+    }
+  }
+
+  expect tally.frames() == 8
+}
+
+test "clean and rejected frames are counted, and left as they came" {
+  code = Code.new(224, 12, gsm)
+  var rng = random.new(2), tally = Tally.new()
+  sent = random_frame(edit rng, code)
+  var frame = copy sent
+  expect code.mend(edit frame, edit tally) is none
+  expect code.mend(edit frame[1..], edit tally) fails :wrong_size
+  expect frame == sent
+
+  too_long = Burst { start: 30, length: 13, pattern: 0x1fff }
+  frame = damaged(sent, too_long)
+  expect code.mend(edit frame, edit tally) fails :not_a_burst
+  expect frame == damaged(sent, too_long)
+  expect (tally.clean, tally.mended(), tally.rejected, tally.frames()) == (1, 0, 2, 3)
+}
+
+test "a frame is mended inside a larger buffer, and its neighbors are left alone" {
+  code = Code.new(128, 12)
+  var buffer = List.filled(48, u8(0xa5)), tally = Tally.new()
+  code.seal(edit buffer[16..32])
+  sent = copy buffer
+  plain.flip(edit buffer, each(128, 244), 0xfff)
+
+  _ = code.mend(edit buffer[16..32], edit tally)
+  expect buffer == sent
+}
