@@ -13,6 +13,7 @@ import ./src/ring { Ring, Trapped }
 import ./src/tally as counts
 import ./src/wire
 
+pub type BitOrder = wire.BitOrder
 pub type BurstBits = design.BurstBits
 pub type Polynomials = design.Polynomials
 pub type SetupError = design.SetupError
@@ -37,6 +38,7 @@ pub data Burst { start: Size, length: BurstBits, pattern: u32 }
 // A code for frames of one length. It holds its own tables, and never changes.
 pub type Code {
   design: Design,
+  order: BitOrder,
   ring: Ring,
   field: Field,
   ring_divider: Multiplier<8>,  // Divides a residue by that of x^c + 1.
@@ -47,8 +49,12 @@ type Remainders { ring: u64, residue: u32 }
 
 // Builds a code for frames of `frame_bits`, including the check bits, that mends any one burst of
 // up to `burst_bits`. Leave out `polynomials` unless you have to match another device.
-pub fn Code.new(frame_bits: Int, burst_bits: Int, polynomials: Polynomials? = none) -> Code
-    fails SetupError {
+pub fn Code.new(
+  frame_bits: Int,
+  burst_bits: Int,
+  polynomials: Polynomials? = none,
+  order: BitOrder = :high_first,
+) -> Code fails SetupError {
   checked = match polynomials {
     some(given) => design.check(frame_bits, burst_bits, given)
     none => design.choose(frame_bits, burst_bits)
@@ -57,6 +63,7 @@ pub fn Code.new(frame_bits: Int, burst_bits: Int, polynomials: Polynomials? = no
   field = Field.new(checked.field)
   Code {
     design: checked,
+    order,
     ring: Ring.new(checked.ring_bits),
     field,
     ring_divider: field.divider(field.residue((u64(1) << checked.ring_bits) | 1)),
@@ -88,8 +95,8 @@ pub fn Code.seal(self, edit frame: [u8]) fails FrameError {
   found = @remainders(frame)
   multiple = u64(@ring_divider.times(found.residue ^ @field.residue(found.ring)))
   last = @frame_bits() - 1
-  wire.flip(edit frame, found.ring ^ multiple, last)
-  wire.flip(edit frame, multiple, last - @ring.bits)
+  wire.flip(edit frame, found.ring ^ multiple, last, @order)
+  wire.flip(edit frame, multiple, last - @ring.bits, @order)
 }
 
 // Mends a frame in place, and counts it in the tally. Returns the burst that it undid, or none if
@@ -103,7 +110,7 @@ pub fn Code.mend(self, edit frame: [u8], edit tally: Tally) -> Burst? fails Fram
   match located {
     none => counts.count_clean(edit tally)
     some(burst) => {
-      wire.flip(edit frame, burst.pattern, burst.start + burst.length - 1)
+      wire.flip(edit frame, burst.pattern, burst.start + burst.length - 1, @order)
       counts.count_burst(edit tally, burst.length)
     }
   }
@@ -139,14 +146,14 @@ fn Code.remainders(self, frame: [u8]) -> Remainders {
   var ring = u64(0), field = u64(0)
   words = @frame_bits() / 64
   for index in 0..words {
-    word = wire.word_at(frame, 8 * index)
+    word = wire.word_at(frame, 8 * index, @order)
     ring = @ring.shift_in(ring, word)
     field = @field.shift_in(field, word)
   }
 
   odd_bits = @frame_bits() % 64
   if odd_bits > 0 {
-    tail = wire.first_bits(frame[8 * words..], odd_bits)
+    tail = wire.first_bits(frame[8 * words..], odd_bits, @order)
     ring = @ring.shift_in(ring >> (64 - odd_bits), (ring <<% odd_bits) | tail)
     field = @field.shift_in(field >> (64 - odd_bits), (field <<% odd_bits) | tail)
   }
