@@ -36,8 +36,11 @@ test "a burst is mended under any polynomials" (seed: u64) {
 
 test "noise is either left alone or made into a sealed frame by one short burst" (seed: u64) {
   var rng = random.new(seed), tally = Tally.new()
-  code = random_code(edit rng, 4, 120)
-  for _ in 0..8 {
+
+  // Noise only passes for a burst, or for a clean frame, if there are few check bits.
+  tight = Code.new(15 + rng.below(40), 1 + rng.below(4))
+  code = if rng.chance(0.5) { tight } else { random_code(edit rng, 4, 120) }
+  for _ in 0..32 {
     received = rng.bytes(code.frame_bytes())
     var frame = copy received
     located = code.mend(edit frame, edit tally) catch _ {
@@ -55,7 +58,7 @@ test "noise is either left alone or made into a sealed frame by one short burst"
     }
   }
 
-  expect tally.frames() == 8
+  expect tally.frames() == 32
 }
 
 test "clean and rejected frames are counted, and left as they came" {
