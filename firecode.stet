@@ -41,8 +41,8 @@ pub type Code {
   order: BitOrder,
   ring: Ring,
   field: Field,
-  ring_divider: Multiplier<8>,  // Divides a residue by that of x^c + 1.
-  turns: Logarithms,            // To the base x^c, which is one whole turn of the ring.
+  ring_divider: Multiplier,  // Divides a residue by that of x^c + 1.
+  turns: Logarithms,         // To the base x^c, which is one whole turn of the ring.
 }
 
 type Remainders { ring: u64, residue: u32 }
@@ -140,23 +140,26 @@ pub fn Code.locate(self, frame: [u8]) -> Burst? fails FrameError {
 }
 
 // Runs the frame through both registers in one pass, a word at a time.
-fn Code.remainders(self, frame: [u8]) -> Remainders {
+simd fn Code.remainders(self, frame: [u8]) -> Remainders {
   require frame.size == @frame_bytes()
 
-  var ring = u64(0), field = u64(0)
+  // The field runs one word behind, so that a partial word at the end can join the one before it.
+  var ring = u64(0), word = u64(0), residue = u32(0)
   words = @frame_bits() / 64
   for index in 0..words {
+    residue = @field.residue(word, residue)
     word = wire.word_at(frame, 8 * index, @order)
     ring = @ring.shift_in(ring, word)
-    field = @field.shift_in(field, word)
   }
 
   odd_bits = @frame_bits() % 64
   if odd_bits > 0 {
     tail = wire.first_bits(frame[8 * words..], odd_bits, @order)
     ring = @ring.shift_in(ring >> (64 - odd_bits), (ring <<% odd_bits) | tail)
-    field = @field.shift_in(field >> (64 - odd_bits), (field <<% odd_bits) | tail)
+    field = word ^ u64(residue)
+    residue = @field.residue(field >> (64 - odd_bits))
+    word = (field <<% odd_bits) | tail
   }
 
-  Remainders { ring: @ring.remainder(ring), residue: @field.residue(field) }
+  Remainders { ring: @ring.remainder(ring), residue: @field.residue(word, residue) }
 }

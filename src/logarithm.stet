@@ -6,11 +6,11 @@ import ./gf2
 
 const baby_steps = 64
 
-pub type Logarithms { powers: [u32; baby_steps], giant_step: Multiplier<8> }
+pub type Logarithms { powers: [u32; baby_steps], giant_step: Multiplier }
 
 // The base is x^base_exponent.
 pub fn Logarithms.new(field: Field, base_exponent: Size) -> Logarithms {
-  base = Multiplier<8>.new(gf2.power_of_x(base_exponent, field.modulus), field.modulus)
+  base = Multiplier.new(gf2.power_of_x(base_exponent, field.modulus), field.modulus)
   var powers = [field.residue(1); baby_steps]
   for exponent in 1..baby_steps { powers[exponent] = base.times(powers[exponent - 1]) }
 
