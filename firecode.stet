@@ -44,6 +44,7 @@ pub type Code {
   ring_divider: Multiplier,  // Divides a residue by that of x^c + 1.
   turns: Logarithms,         // To the base x^c, which is one whole turn of the ring.
 }
+  claim @ring.bits == @design.ring_bits
 
 type Remainders { ring: u64, residue: u32 }
 
@@ -88,6 +89,11 @@ pub fn Code.polynomials(self) -> Polynomials {
 
 // Sets the check bits at the end of a frame, whatever they were before.
 pub fn Code.seal(self, edit frame: [u8]) fails FrameError {
+  claim fails == (frame.size != @frame_bytes())
+  claim if fails { frame == old frame }
+  claim never allocates
+  claim terminates
+
   if frame.size != @frame_bytes() { fail :wrong_size }
 
   // Adding the ring's remainder clears it. Adding a multiple of x^c + 1 then keeps it clear, and
@@ -102,6 +108,22 @@ pub fn Code.seal(self, edit frame: [u8]) fails FrameError {
 // Mends a frame in place, and counts it in the tally. Returns the burst that it undid, or none if
 // the frame was clean. A frame that's rejected is left as it came.
 pub fn Code.mend(self, edit frame: [u8], edit tally: Tally) -> Burst? fails FrameError {
+  // Only a burst that lies inside the frame changes it.
+  claim if fails or result is none { frame == old frame }
+  claim if succeeds and result is some(burst) { @covers(burst) }
+
+  // The frame is counted once, under what became of it.
+  claim tally.rejected == old tally.rejected + Int(fails)
+  claim tally.clean == old tally.clean + Int(succeeds and result is none)
+  claim every length: BurstBits {
+    tally.bursts(length)
+      == (old tally).bursts(length)
+        + Int(succeeds and result is some(burst) and burst.length == length)
+  }
+
+  claim never allocates
+  claim terminates
+
   located = @locate(frame) catch e {
     counts.count_rejected(edit tally)
     fail e
@@ -120,6 +142,9 @@ pub fn Code.mend(self, edit frame: [u8], edit tally: Tally) -> Burst? fails Fram
 
 // Finds the burst that damaged a frame, or returns none if its check bits are right.
 pub fn Code.locate(self, frame: [u8]) -> Burst? fails FrameError {
+  claim if frame.size != @frame_bytes() { fails }
+  claim if succeeds and result is some(burst) { @covers(burst) }
+
   if frame.size != @frame_bytes() { fail :wrong_size }
   found = @remainders(frame)
   if found.ring == 0 and found.residue == 0 { return none }
@@ -136,7 +161,17 @@ pub fn Code.locate(self, frame: [u8]) -> Burst? fails FrameError {
   // Each turn moves the burst c bits toward the frame's first bit, which it mustn't pass.
   latest_start = @frame_bits() - offset - length
   turns = @turns.find(power, latest_start / @ring.bits) else fail :outside_frame
+
+  // So a burst is kept inside the frame by the rejection above, and never by a panic below.
+  prove turns * @ring.bits <= latest_start
   Burst { start: latest_start - turns * @ring.bits, length, pattern }
+}
+
+// Whether a burst is short enough to mend, and all of its bits are in the frame.
+spec fn Code.covers(self, burst: Burst) -> Bool {
+  burst.length == u64(burst.pattern).bit_width()
+    and burst.length <= @burst_bits()
+    and burst.start + burst.length <= @frame_bits()
 }
 
 // Runs the frame through both registers in one pass, a word at a time.

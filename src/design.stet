@@ -51,10 +51,13 @@ pub type Design {
   pub readonly ring_bits: RingBits,
   pub readonly field: gf2.Modulus,
 }
+  claim @burst_bits <= gf2.degree(@field), @ring_bits + gf2.degree(@field) < @frame_bits
 
 pub fn Design.check_bits(self) -> Size { @ring_bits + gf2.degree(@field) }
 
 pub fn check(frame_bits: Int, burst_bits: Int, polynomials: Polynomials) -> Design {
+  claim succeeds == is_fire_code(frame_bits, burst_bits, polynomials)
+
   Polynomials { ring_bits, field } = polynomials
   if not 1 <= burst_bits <= max_burst_bits { fail SetupError.burst_out_of_range }
   if ring_bits < 2 * burst_bits - 1 { fail SetupError.ring_too_short(2 * burst_bits - 1) }
@@ -70,6 +73,16 @@ pub fn check(frame_bits: Int, burst_bits: Int, polynomials: Polynomials) -> Desi
   if frame_bits > longest { fail SetupError.frame_too_long(longest) }
   if frame_bits <= ring_bits + degree { fail SetupError.frame_too_short(ring_bits + degree + 1) }
   Design { frame_bits, burst_bits, ring_bits, field }
+}
+
+// The conditions of Fire's theorem, this package's limits, and room for one bit of data.
+spec fn is_fire_code(frame_bits: Int, burst_bits: Int, polynomials: Polynomials) -> Bool {
+  Polynomials { ring_bits, field } = polynomials
+  1 <= burst_bits <= gf2.degree(field) <= 32
+    and 2 * burst_bits - 1 <= ring_bits <= 63
+    and gf2.period(field) is some(period)
+    and ring_bits % period != 0
+    and ring_bits + gf2.degree(field) < frame_bits <= ring_bits * (period / period.gcd(ring_bits))
 }
 
 // Takes the shortest ring, and the lowest primitive polynomial that's enough for the frame.

@@ -45,17 +45,31 @@ pub fn divide(dividend: u32, divisor: u32, modulus: Modulus) -> u64? {
   var rest = u64(divisor), quotient = u64(dividend)
   var other_rest: u64 = modulus, other_quotient = u64(0)
   while rest > 1 {
+    invariant other_rest > 1
+    decreases rest + other_rest
+
     if rest < other_rest {
       swap(edit rest, edit other_rest)
       swap(edit quotient, edit other_quotient)
     }
 
     shift = degree(rest) - degree(other_rest)
+    proof shift_adds_to_degree(other_rest, shift)
+    proof top_term_cancels(rest, other_rest <<% shift)
     rest ^= other_rest << shift
     quotient ^= other_quotient << shift
   }
 
   if rest == 1 { quotient } else { none }
+}
+
+proof fn top_term_cancels(a: u64, b: u64) {
+  claim if a != 0 and degree(a) == degree(b) { a ^ b < a } by bits
+}
+
+proof fn shift_adds_to_degree(polynomial: u64, shift: Int) {
+  require polynomial != 0, 0 <= shift, shift + degree(polynomial) < 64
+  claim degree(polynomial <<% shift) == degree(polynomial) + shift by bits
 }
 
 // This is Ben-Or's test: any factor of degree d also divides x^(2^d) + x.

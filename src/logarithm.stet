@@ -20,6 +20,8 @@ pub fn Logarithms.new(field: Field, base_exponent: Size) -> Logarithms {
 
 // Returns the least exponent whose power has this residue, or none if none up to `most` does.
 pub simd fn Logarithms.find(self, residue: u32, most: Size) -> Size? {
+  claim if result is some(exponent) { exponent <= most }
+
   var rest = residue
   for skipped in 0..=most by baby_steps {
     var matches = u64(0)

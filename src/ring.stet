@@ -33,6 +33,9 @@ pub data Trapped { pattern: u32, offset: Size }
 // Rotates the register until all its ones sit in the lowest `burst_bits`, stopping only where a one
 // is at the bottom. Returns none if they never do.
 pub fn Ring.trap(self, remainder: u64, burst_bits: BurstBits) -> Trapped? {
+  claim if result is some(trapped) { u64(trapped.pattern).bit_width() <= burst_bits }
+  claim if result is some(trapped) { trapped.offset <= @bits }
+
   var untried = remainder
   while untried != 0 {
     offset = untried.trailing_zeros()
