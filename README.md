@@ -1,3 +1,72 @@
 # firecode
 
-Fire codes, which find and mend one burst of bad bits in a frame. SPEC.md has the brief, and NOTES.md the rules.
+Fire codes for sensor wires that share a shed with fan motors. Give it a frame length and a burst length, and it adds check bits that let the receiver find and mend any one run of bad bits of up to that length, in the data or in the check bits. It mends in place, from 2.25 KB of tables, and tallies the burst lengths that it sees.
+
+## Using it
+Add this folder to your project with `stet add DIR shed/firecode`.
+
+```stet
+import shed/firecode { Code, Tally }
+
+fn main() {
+  code = Code.new(frame_bits: 128, burst_bits: 12, order: :low_first)
+
+  // The sender fills the first code.data_bytes() bytes, which is 11 here, and seals the frame.
+  var frame = List.filled(code.frame_bytes(), u8(0))
+  frame[..10].copy_from("bin4 6.2 C")
+  code.seal(edit frame)
+
+  frame[7] ^= 0b0101_1100  // A fan starts.
+
+  // The receiver mends it. This fails if the damage can't be mended.
+  var tally = Tally.new()
+  if code.mend(edit frame, edit tally) is some(burst) {
+    Console.print("mended {burst.length} bits at bit {burst.start}")  // mended 5 bits at bit 58
+  }
+
+  Console.print(frame[..10].utf8_lossy())  // bin4 6.2 C
+  Console.print("bursts of 5 bits: {tally.bursts(5)}")  // bursts of 5 bits: 1
+}
+```
+
+demo/ simulates a night in the shed, and charts its bursts. Build and run it with `stet build demo/main.stet -o tmp/demo && tmp/demo`.
+
+| Call | What it does |
+|-|-|
+| `Code.new(frame_bits, burst_bits)` | Builds a code for bursts of 1 to 32 bits, or fails with a `SetupError` such as `:frame_too_long(most)`. The frame includes its check bits, of which there are at least `3 * burst_bits - 1`. |
+| `…, order: :low_first` | Says that each byte's lowest bit is sent first, as on a UART or RS-485. The default is `:high_first`, as on SPI. **It has to match the wire,** or a burst that crosses two bytes isn't one run. |
+| `…, polynomials: Polynomials { ring_bits: 23, field: 0x2_0009 }` | Uses your own polynomials, here GSM's (x^23 + 1)(x^17 + x^3 + 1). |
+| `code.seal(edit frame)` | Sets the check bits at the end of the frame. |
+| `code.mend(edit frame, edit tally)` | Returns the `Burst` that it undid, or none for a clean frame. Fails with `:wrong_size`, `:not_a_burst` or `:outside_frame`. |
+| `code.locate(frame)` | Gives the same answer, and changes nothing. |
+| `tally.bursts(length)` | Counts the mended bursts of one length. A tally also has `clean`, `rejected`, `mended()` and `frames()`. |
+
+A code also tells you its `frame_bits()`, `frame_bytes()`, `data_bits()`, `data_bytes()`, `check_bits()`, `burst_bits()` and `polynomials()`.
+
+**A longer burst, or two in one frame, can be mistaken for a short one and mended wrongly.** That's so of any such code, and designing for longer bursts makes it rarer. Of 128-bit frames of pure noise, about 1 in 4 got through a code for bursts of 4 bits, 1 in 500 for 8 bits, and 1 in 120,000 for 12. A frame of all zeros is valid, so put something that's never 0 in your data if a dead wire has to be noticed.
+
+## How it works
+A sealed frame is a multiple of x^c + 1 (the ring) and of an irreducible polynomial (the field). One pass gives both remainders.
+1. The ring's remainder is rotated in a shift register until the burst is trapped at its low end. That gives the pattern, and its position modulo c.
+2. Dividing the field's remainder by that much of the answer leaves a power of x^c, whose exponent is the rest of the position. One lookup finds it in a frame of up to 64c bits, and each further 64c bits takes one multiplication and another lookup.
+
+These times are from bench/, on one core of an AMD EPYC. Setup takes 20 to 130 µs. The longest frame for 32-bit bursts, 11 GB, was mended in 7 s.
+
+| Frame | Burst | Seal | Check a clean frame | Mend |
+|-|-|-|-|-|
+| 16 bytes | 8 bits | 35 ns | 19 ns | 83 ns |
+| 256 bytes | 16 bits | 190 ns | 165 ns | 250 ns |
+| 64 KB | 32 bits | 40 µs | 40 µs | 40 µs |
+
+## What's proved
+- Setup's check passes exactly the lengths and polynomials that meet Fire's conditions, fit the package's limits and leave room for data. So it refuses a frame that's too long. Finding a polynomial's period, which that check relies on, is only tested.
+- Any burst that's reported lies wholly inside the frame, and is no longer than the designed length.
+- A frame that's rejected, or reported as clean, is left as it came. `seal` only refuses a buffer of the wrong size, and leaves that unchanged.
+- Each call of `mend` adds one to the tally, under clean, rejected or its burst's length, and changes no other count.
+- `seal` and `mend` never allocate or loop forever.
+
+## What's only tested
+- **That every burst within the designed length is found and mended.** The tests try every burst in several small codes, solid bursts of each length at every position, random bursts under random polynomials in both bit orders, and frames of full length up to 98 MB.
+- That nothing else is mended. For six small codes, every possible remainder is compared with a search through all bursts.
+- That sealing keeps the data, and that a sealed frame reads as clean. The check bits are compared with plain long division, and with two published generators.
+- That no frame causes a panic. Some indexes and shifts are still checked at run time.
