@@ -15,6 +15,11 @@ test "a frame that's one bit too long for its polynomials is refused" {
   aes = Polynomials { ring_bits: 15, field: 0x11b }
   expect check(255, 8, aes).frame_bits == 255
   expect check(256, 8, aes) fails :frame_too_long(255)
+
+  // This one has degree 32, but a period of only 65,537.
+  short_period = Polynomials { ring_bits: 63, field: 0x1_85d3_9743 }
+  expect check(4_128_831, 32, short_period).frame_bits == 4_128_831
+  expect check(4_128_832, 32, short_period) fails :frame_too_long(4_128_831)
 }
 
 test "a frame that's too long for any choice is refused, with the longest that isn't" {

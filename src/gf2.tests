@@ -41,6 +41,67 @@ test "the period is how long a shift register takes to repeat" {
   expect period(0b10) is none
 }
 
+// A period that's too long would let in a frame that's too long. Each degree from 10 up that has
+// such polynomials is here with its shortest period and its longest. SymPy gave these.
+test "the periods of irreducible polynomials that aren't primitive" {
+  expected: List<(Modulus, Int)> = [
+    (0x7ff, 11),
+    (0x40f, 341),
+    (0xae3, 23),
+    (0x9ef, 89),
+    (0x1fff, 13),
+    (0x145b, 1365),
+    (0x688b, 43),
+    (0x4941, 5461),
+    (0xc4d7, 151),
+    (0xaaab, 4681),
+    (0x13559, 257),
+    (0x10173, 21_845),
+    (0x7ffff, 19),
+    (0x411f9, 87_381),
+    (0x108421, 25),
+    (0x10000f, 349_525),
+    (0x204001, 49),
+    (0x24924d, 299_593),
+    (0x730665, 69),
+    (0x408103, 1_398_101),
+    (0x8c76ef, 47),
+    (0x933c25, 178_481),
+    (0x1505ba7, 119),
+    (0x1030511, 5_592_405),
+    (0x2aeecdd, 601),
+    (0x202a73f, 1_082_401),
+    (0x603fe03, 2731),
+    (0x4040e59, 22_369_621),
+    (0xf9704f7, 262_657),
+    (0x81265c3, 19_173_961),
+    (0x1fffffff, 29),
+    (0x1000000f, 89_478_485),
+    (0x2370a6fd, 233),
+    (0x2155ffb5, 2_304_167),
+    (0x74e74e9d, 77),
+    (0x4050444b, 357_913_941),
+    (0x185d39743, 65_537),
+    (0x100c028bb, 1_431_655_765),
+  ]
+  for (modulus, shifts) in expected { expect period(modulus) == shifts }
+}
+
+test "a product of two polynomials has no period" (a: u16, b: u16) {
+  var product = u64(0)
+  for shift in 0..=16 {
+    if ((u64(b) + 2) >> shift) & 1 == 1 { product ^= (u64(a) + 2) << shift }
+  }
+
+  expect period(product) is none
+}
+
+// Only the last round of the test for factors can find these.
+test "a polynomial of degree 32 has no period if it has a factor of degree 16" {
+  expect remainder(0x1_0000_0451, 0x1002d) == 0
+  expect period(0x1_0000_0451) is none
+}
+
 // Both ends of a wire have to choose alike, so these can never change. SymPy gave this list.
 test "the lowest primitive polynomial of each degree" {
   expected: List<u64> = [
