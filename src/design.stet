@@ -91,12 +91,13 @@ pub fn choose(frame_bits: Int, burst_bits: Int) -> Design {
   if not 1 <= burst_bits <= max_burst_bits { fail SetupError.burst_out_of_range }
   ring_bits = 2 * burst_bits - 1
 
-  // A higher degree can cover less, if its period shares a factor with the ring's length.
+  // A higher degree can cover less, if its period shares a factor with the ring's length. One that
+  // covers no more than its own check bits is no use, as happens if its period divides that length.
   var longest_seen = 0
   for degree in burst_bits..=gf2.max_degree {
     period = (1 << degree) - 1
     longest = longest_frame(ring_bits, period)
-    if ring_bits % period != 0 and frame_bits <= longest {
+    if ring_bits + degree < longest and frame_bits <= longest {
       field = gf2.lowest_primitive(degree)
       return check(frame_bits, burst_bits, Polynomials { ring_bits, field })
     }

@@ -35,6 +35,18 @@ test "a frame needs room for data" {
   expect check(each(Int.min_value(), 0, 40), 12, gsm) fails :frame_too_short(41)
   expect check(41, 12, gsm).frame_bits == 41
   expect choose(3, 2) fails :frame_too_short(7)
+  expect choose(3, 1) fails :frame_too_short(5)
+}
+
+test "the shortest frame that a refusal names is accepted" {
+  burst_bits = each(1..=32)
+  _ = choose(0, burst_bits) catch :frame_too_short(least) {
+    expect choose(least, burst_bits).frame_bits == least
+    expect choose(least - 1, burst_bits) fails :frame_too_short(least)
+    return
+  }
+
+  panic("an empty frame was accepted")
 }
 
 test "a burst length that's out of range is refused" {
