@@ -1,6 +1,10 @@
 // Polynomials whose coefficients are bits. Bit i of a number is the coefficient of x^i, so adding
 // two of them is an exclusive or.
 
+part proofs/words
+
+import ./algebra { is_reduced, reduced, shifted, times }
+
 pub const max_degree = 32
 
 // A polynomial of degree 1 to 32. Its remainders fit in 32 bits, and their products in 64.
@@ -10,28 +14,51 @@ pub type Modulus = u64 where 2 <= it < 1 << (max_degree + 1)
 pub fn degree(polynomial: u64) -> Int { polynomial.bit_width() - 1 }
 
 pub fn remainder(dividend: u64, modulus: Modulus) -> u32 {
+  claim result == reduced(dividend, modulus)
+  claim never panics
+
   var rest = dividend
   for shift in reverse 0..64 - degree(modulus) {
+    invariant degree(rest) < shift + degree(modulus)
+    invariant reduced(rest, modulus) == reduced(dividend, modulus)
+
+    proof subtract_modulus(rest, shift, modulus)
     if (rest >> (shift + degree(modulus))) & 1 == 1 { rest ^= modulus << shift }
   }
 
+  proof algebra.already_reduced(rest, modulus)
+  proof remainder_fits(rest, modulus)
   u32(rest)
 }
 
 pub fn multiply(a: u32, b: u32, modulus: Modulus) -> u32 {
+  claim result == times(reduced(a, modulus), b, modulus)
+
   var product = u64(0)
   for shift in 0..32 {
+    invariant reduced(product, modulus) == times(reduced(a, modulus), low_terms(b, shift), modulus)
+
+    proof add_partial_product(product, a, b, shift, modulus)
     if (b >> shift) & 1 == 1 { product ^= u64(a) << shift }
   }
 
+  prove low_terms(b, 32) == b
   remainder(product, modulus)
 }
 
 // Returns the remainder of x^exponent.
 pub fn power_of_x(exponent: Size, modulus: Modulus) -> u32 {
+  claim result == shifted(1, exponent, modulus)
+
   var power = u32(1)
+  prove exponent >> u64(exponent).bit_width() == 0 by bits
   for bit in reverse 0..u64(exponent).bit_width() {
+    invariant power == shifted(1, exponent >> bit, modulus)
+
+    prove exponent >> bit == 2 * (exponent >> (bit + 1)) + ((exponent >> bit) & 1) by bits
+    proof square_power(power, exponent >> (bit + 1), modulus)
     power = multiply(power, power, modulus)
+    proof double_power(power, 1, 2 * (exponent >> (bit + 1)), modulus)
     if (exponent >> bit) & 1 == 1 { power = remainder(u64(power) << 1, modulus) }
   }
 
@@ -61,15 +88,6 @@ pub fn divide(dividend: u32, divisor: u32, modulus: Modulus) -> u64? {
   }
 
   if rest == 1 { quotient } else { none }
-}
-
-proof fn top_term_cancels(a: u64, b: u64) {
-  claim if a != 0 and degree(a) == degree(b) { a ^ b < a } by bits
-}
-
-proof fn shift_adds_to_degree(polynomial: u64, shift: Int) {
-  require polynomial != 0, 0 <= shift, shift + degree(polynomial) < 64
-  claim degree(polynomial <<% shift) == degree(polynomial) + shift by bits
 }
 
 // This is Ben-Or's test: any factor of degree d also divides x^(2^d) + x.

@@ -1,0 +1,65 @@
+// The words that the claims use for polynomials over GF(2). None of this is compiled, and it shares
+// no code with the package.
+//
+// All of it rests on one step of a shift register, `times_x`. The modulus `m` can have any degree
+// from 1 to 63, so the same words serve for the ring and for the field.
+
+part proofs/products
+
+// Whether `a` has a lower degree than `m`, so that it's a remainder.
+pub spec fn is_reduced(a: u64, m: u64) -> Bool {
+  opaque
+
+  claim if result { m >= 2 and a < m } by bits
+  claim if m >= 2 and a <= 1 { result } by bits
+
+  m >= 2 and a.bit_width() < m.bit_width()
+}
+
+// The remainder `a` times x.
+pub spec fn times_x(a: u64, m: u64) -> u64 {
+  opaque
+
+  claim if is_reduced(a, m) { is_reduced(result, m) } by { step_stays_reduced(a, m) }
+  claim if a == 0 { result == 0 }
+
+  without_top_term(a <<% 1, m)
+}
+
+// Subtracts the modulus if that clears the modulus's top term.
+spec fn without_top_term(p: u64, m: u64) -> u64 {
+  if p ^ m < p { p ^ m } else { p }
+}
+
+// The remainder `a` times x^n.
+pub spec fn shifted(a: u64, n: Int, m: u64) -> u64 {
+  opaque
+
+  claim if is_reduced(a, m) { is_reduced(result, m) }
+  claim if a == 0 or n == 0 { result == a }
+
+  if n <= 0 { a } else { times_x(shifted(a, n - 1, m), m) }
+}
+
+// The remainder `a` times any polynomial, by Horner's rule.
+pub spec fn times(a: u64, p: u64, m: u64) -> u64 {
+  opaque
+
+  claim if is_reduced(a, m) { is_reduced(result, m) } by {
+    if p != 0 {
+      sum_is_reduced(times_x(times(a, p >> 1, m), m), times_low_bit(a, p), m)
+    }
+  }
+
+  claim if a == 0 or p == 0 { result == 0 }
+  claim if p == 1 { result == a }
+
+  if p == 0 { 0 } else { times_x(times(a, p >> 1, m), m) ^ times_low_bit(a, p) }
+}
+
+pub spec fn times_low_bit(a: u64, p: u64) -> u64 {
+  if p & 1 == 1 { a } else { 0 }
+}
+
+// The remainder of any polynomial.
+pub spec fn reduced(p: u64, m: u64) -> u64 { times(1, p, m) }
