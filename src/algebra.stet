@@ -4,7 +4,7 @@
 // All of it rests on one step of a shift register, `times_x`. The modulus `m` can have any degree
 // from 1 to 63, so the same words serve for the ring and for the field.
 
-part proofs/products
+part proofs/products, proofs/factors
 
 // Whether `a` has a lower degree than `m`, so that it's a remainder.
 pub spec fn is_reduced(a: u64, m: u64) -> Bool {
@@ -63,3 +63,23 @@ pub spec fn times_low_bit(a: u64, p: u64) -> u64 {
 
 // The remainder of any polynomial.
 pub spec fn reduced(p: u64, m: u64) -> u64 { times(1, p, m) }
+
+// Whether `m` is irreducible: nothing of a lower degree divides it, except 1.
+pub spec fn has_no_factor(m: u64) -> Bool {
+  opaque
+
+  every f: u64 {
+    if f >= 2 and is_reduced(f, m) { reduced(m, f) != 0 }
+  }
+}
+
+// This leaves out x itself, which is irreducible but has no period.
+pub spec fn is_field(m: u64) -> Bool { m >= 2 and m & 1 == 1 and has_no_factor(m) }
+
+pub spec fn share_no_factor(p: u64, q: u64) -> Bool {
+  opaque
+
+  every f: u64 {
+    if f >= 2 { reduced(p, f) != 0 or reduced(q, f) != 0 }
+  }
+}

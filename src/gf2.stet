@@ -3,7 +3,7 @@
 
 part proofs/words
 
-import ./algebra { is_reduced, reduced, shifted, times }
+import ./algebra { is_reduced, reduced, share_no_factor, shifted, times }
 
 pub const max_degree = 32
 
@@ -68,11 +68,24 @@ pub fn power_of_x(exponent: Size, modulus: Modulus) -> u32 {
 // Divides by Euclid's algorithm. Returns none if the divisor shares a factor with the modulus.
 // The quotient isn't reduced, since a caller with tables can do that faster than `remainder`.
 pub fn divide(dividend: u32, divisor: u32, modulus: Modulus) -> u64? {
-  // Under the modulus, quotient * divisor stays equal to rest * dividend. So does the other pair.
+  spec top = reduced(dividend, modulus)
+  spec bottom = reduced(divisor, modulus)
+
+  claim if result is some(quotient) { times(bottom, quotient, modulus) == top }
+  claim if share_no_factor(divisor, modulus) { result is not none }
+  claim never panics
+  claim terminates
+
   var rest = u64(divisor), quotient = u64(dividend)
   var other_rest: u64 = modulus, other_quotient = u64(0)
+  proof algebra.factors_swap(1, dividend, divisor, modulus)
+  proof algebra.times_modulus(top, modulus)
   while rest > 1 {
     invariant other_rest > 1
+    invariant times(bottom, quotient, modulus) == times(top, rest, modulus)
+    invariant times(bottom, other_quotient, modulus) == times(top, other_rest, modulus)
+    invariant degree(quotient) + degree(other_rest) < 64, degree(other_quotient) + degree(rest) < 64
+    invariant if share_no_factor(divisor, modulus) { share_no_factor(rest, other_rest) }
     decreases rest + other_rest
 
     if rest < other_rest {
@@ -81,12 +94,18 @@ pub fn divide(dividend: u32, divisor: u32, modulus: Modulus) -> u64? {
     }
 
     shift = degree(rest) - degree(other_rest)
-    proof shift_adds_to_degree(other_rest, shift)
-    proof top_term_cancels(rest, other_rest <<% shift)
+    proof {
+      degree_grows(other_rest, rest)
+      subtract_multiple(top, rest, other_rest, shift, modulus)
+      subtract_multiple(bottom, quotient, other_quotient, shift, modulus)
+      algebra.subtracting_adds_no_factor(rest, other_rest, shift)
+    }
+
     rest ^= other_rest << shift
     quotient ^= other_quotient << shift
   }
 
+  proof algebra.zero_shares_every_factor(other_rest)
   if rest == 1 { quotient } else { none }
 }
 

@@ -88,3 +88,25 @@ pub proof fn double_power(power: u32, a: u64, n: Int, m: Modulus) {
   algebra.times_shifted_word(1, power, 1, m)
   algebra.shifts_add(a, n, 1, m)
 }
+
+proof fn degree_grows(a: u64, b: u64) {
+  claim if a <= b { degree(a) <= degree(b) } by bits
+  claim degree(a ^ b) <= degree(a) or degree(a ^ b) <= degree(b) by bits
+}
+
+proof fn subtract_multiple(a: u64, p: u64, q: u64, shift: Int, m: u64) {
+  spec difference = p ^ (q <<% shift)
+
+  require 0 <= shift < 64, shift + degree(q) < 64
+
+  claim q << shift == q <<% shift
+  claim times(a, difference, m) == times(a, p, m) ^ shifted(times(a, q, m), shift, m)
+  claim degree(difference) <= max(degree(p), degree(q) + shift)
+  claim if q != 0 and degree(p) == degree(q) + shift { difference < p }
+
+  shift_adds_to_degree(q, shift)
+  top_term_cancels(p, q <<% shift)
+  degree_grows(p, q <<% shift)
+  algebra.times_sum(a, p, q <<% shift, m)
+  algebra.times_shifted_word(a, q, shift, m)
+}
