@@ -4,7 +4,7 @@
 // All of it rests on one step of a shift register, `times_x`. The modulus `m` can have any degree
 // from 1 to 63, so the same words serve for the ring and for the field.
 
-part proofs/products, proofs/factors
+part proofs/products, proofs/factors, proofs/fermat, proofs/irreducible
 
 // Whether `a` has a lower degree than `m`, so that it's a remainder.
 pub spec fn is_reduced(a: u64, m: u64) -> Bool {

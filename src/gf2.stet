@@ -111,10 +111,17 @@ pub fn divide(dividend: u32, divisor: u32, modulus: Modulus) -> u64? {
 
 // This is Ben-Or's test: any factor of degree d also divides x^(2^d) + x.
 pub fn is_irreducible(modulus: Modulus) -> Bool {
-  for factor_degree in 1..=degree(modulus) / 2 {
-    if divide(1, power_of_x(1 << factor_degree, modulus) ^ 0b10, modulus) is none { return false }
+  claim if result { algebra.has_no_factor(modulus) }
+
+  proof algebra.no_factor_is_constant(modulus)
+  for factor_degree in 1..degree(modulus) / 2 + 1 {
+    invariant algebra.has_no_factor_below(factor_degree, modulus)
+
+    _inverse = divide(1, power_of_x(1 << factor_degree, modulus) ^ 0b10, modulus) else return false
+    proof algebra.round_rules_out_degree(factor_degree, _inverse, modulus)
   }
 
+  proof algebra.low_factors_are_enough(degree(modulus) / 2 + 1, modulus)
   true
 }
 

@@ -186,3 +186,22 @@ proof fn shift_loses_nothing(p: u64, n: Int) {
   require 0 < n < 64, p.bit_width() + n <= 64
   claim (p <<% n) >> 1 == p <<% (n - 1) and (p <<% n) & 1 == 0 by bits
 }
+
+pub proof fn product_of_shifts(a: u64, j: Int, b: u64, k: Int, m: u64) {
+  require is_reduced(a, m), is_reduced(b, m), j >= 0, k >= 0
+  claim times(shifted(a, j, m), shifted(b, k, m), m) == shifted(times(a, b, m), j + k, m)
+
+  shift_commutes(a, j, shifted(b, k, m), m)
+  remainders_commute(a, shifted(b, k, m), m)
+  shift_commutes(b, k, a, m)
+  remainders_commute(a, b, m)
+  shifts_add(times(a, b, m), k, j, m)
+}
+
+pub proof fn remainders_commute(a: u64, b: u64, m: u64) {
+  require is_reduced(a, m), is_reduced(b, m)
+  claim times(a, b, m) == times(b, a, m)
+
+  times_commutes(a, b, m)
+  already_reduced(b, m)
+}
