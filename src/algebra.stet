@@ -4,7 +4,7 @@
 // All of it rests on one step of a shift register, `times_x`. The modulus `m` can have any degree
 // from 1 to 63, so the same words serve for the ring and for the field.
 
-part proofs/products, proofs/factors, proofs/fermat, proofs/irreducible
+part proofs/products, proofs/factors, proofs/fermat, proofs/irreducible, proofs/periods
 
 // Whether `a` has a lower degree than `m`, so that it's a remainder.
 pub spec fn is_reduced(a: u64, m: u64) -> Bool {
@@ -82,4 +82,13 @@ pub spec fn share_no_factor(p: u64, q: u64) -> Bool {
   every f: u64 {
     if f >= 2 { reduced(p, f) != 0 or reduced(q, f) != 0 }
   }
+}
+
+// Whether a register that starts at 1 first holds 1 again after this many shifts.
+pub spec fn is_period(shifts: Int, m: u64) -> Bool {
+  opaque
+
+  claim if result { shifts >= 1 and shifted(1, shifts, m) == 1 }
+
+  shifts >= 1 and shifted(1, shifts, m) == 1 and every n in 1..shifts { shifted(1, n, m) != 1 }
 }

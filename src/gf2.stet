@@ -4,6 +4,7 @@
 part proofs/words
 
 import ./algebra { is_reduced, reduced, share_no_factor, shifted, times }
+import ./primes
 
 pub const max_degree = 32
 
@@ -128,14 +129,35 @@ pub fn is_irreducible(modulus: Modulus) -> Bool {
 // Returns the least positive exponent that makes a power of x equal to 1. Returns none if the
 // modulus has factors, or is x itself.
 pub fn period(modulus: Modulus) -> Size? {
+  claim if result is some(shifts) { 1 <= shifts < 1 << max_degree }
+  claim if result is some(shifts) {
+    algebra.is_field(modulus) and algebra.is_period(shifts, modulus)
+  }
+
+  claim never panics
+  claim terminates
+
   if modulus & 1 == 0 or not is_irreducible(modulus) { return none }
 
   // The period divides the number of remainders that aren't 0.
   var exponent: Size = (1 << degree(modulus)) - 1
-  for prime in prime_factors(exponent) {
+  proof algebra.fermat(modulus)
+  spec least = algebra.first_return(1, exponent, modulus)
+  prove algebra.is_period(least, modulus)
+  proof algebra.returns_at_multiples(exponent, least, modulus)
+  proof primes.multiple_leads_to_goal(least, exponent)
+
+  factors = primes.factors(exponent)
+  for _at, prime in factors {
+    invariant 1 <= exponent < 1 << max_degree
+    invariant primes.leads_to(least, exponent, primes.product_of(factors[_at..]))
+
+    proof primes.try_prime(least, exponent, prime, primes.product_of(factors[_at + 1..]))
+    proof algebra.returns_at_multiples(exponent / prime, least, modulus)
     if power_of_x(exponent / prime, modulus) == 1 { exponent /= prime }
   }
 
+  proof primes.goal_is_reached(least, exponent)
   exponent
 }
 
@@ -148,20 +170,4 @@ pub fn lowest_primitive(of_degree: Int) -> Modulus {
   }
 
   panic("every degree has a primitive polynomial")
-}
-
-// Lists each prime as many times as it divides the number.
-fn prime_factors(number: Size) -> List<Int> {
-  var primes = List<Int>(), rest = number, candidate = 2
-  while candidate * candidate <= rest {
-    if rest % candidate == 0 {
-      primes.push(candidate)
-      rest /= candidate
-    } else {
-      candidate += 1
-    }
-  }
-
-  if rest > 1 { primes.push(rest) }
-  primes
 }
