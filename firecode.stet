@@ -56,6 +56,25 @@ pub fn Code.new(
   polynomials: Polynomials? = none,
   order: BitOrder = :high_first,
 ) -> Code fails SetupError {
+  claim succeeds == match polynomials {
+    some(given) => design.is_fire_code(frame_bits, burst_bits, given)
+    none => design.can_choose(frame_bits, burst_bits)
+  }
+
+  // The code is the one that was asked for.
+  claim if succeeds {
+    result.frame_bits() == frame_bits
+      and result.burst_bits() == burst_bits
+      and result.order == order
+  }
+
+  claim if succeeds {
+    match polynomials {
+      some(given) => result.polynomials() == given
+      none => design.is_chosen(frame_bits, burst_bits, result.polynomials())
+    }
+  }
+
   checked = match polynomials {
     some(given) => design.check(frame_bits, burst_bits, given)
     none => design.choose(frame_bits, burst_bits)
@@ -83,9 +102,7 @@ pub fn Code.frame_bytes(self) -> Size { (@frame_bits() + 7) / 8 }
 // How many bytes at the start of a frame hold nothing but data.
 pub fn Code.data_bytes(self) -> Size { @data_bits() / 8 }
 
-pub fn Code.polynomials(self) -> Polynomials {
-  Polynomials { ring_bits: @design.ring_bits, field: @design.field }
-}
+pub fn Code.polynomials(self) -> Polynomials { @design.polynomials() }
 
 // Sets the check bits at the end of a frame, whatever they were before.
 pub fn Code.seal(self, edit frame: [u8]) fails FrameError {

@@ -4,6 +4,9 @@
 // whose period e doesn't divide c. In a frame of up to lcm(c, e) bits, no two bursts of up to b
 // bits leave the same pair of remainders.
 
+part proofs/lengths
+
+import ./algebra
 import ./gf2
 
 // Each remainder is kept in one machine word, which sets these limits.
@@ -52,11 +55,32 @@ pub type Design {
   pub readonly field: gf2.Modulus,
 }
   claim @burst_bits <= gf2.degree(@field), @ring_bits + gf2.degree(@field) < @frame_bits
+  claim 2 * @burst_bits - 1 <= @ring_bits, @frame_bits < max_ring_bits << gf2.max_degree
+  claim algebra.is_field(@field), turns_differ(@frame_bits, @ring_bits, @field)
+
+// No two bits of a frame leave the same pair of remainders: where the ring has come round to where
+// it began, the field hasn't. A frame that's too long would break this.
+pub spec fn turns_differ(frame_bits: Int, ring_bits: Int, field: u64) -> Bool {
+  opaque
+
+  every turns in 1..frame_bits {
+    if ring_bits * turns < frame_bits { algebra.shifted(1, ring_bits * turns, field) != 1 }
+  }
+}
+
+pub fn Design.polynomials(self) -> Polynomials {
+  Polynomials { ring_bits: @ring_bits, field: @field }
+}
 
 pub fn Design.check_bits(self) -> Size { @ring_bits + gf2.degree(@field) }
 
 pub fn check(frame_bits: Int, burst_bits: Int, polynomials: Polynomials) -> Design {
   claim succeeds == is_fire_code(frame_bits, burst_bits, polynomials)
+  claim if succeeds {
+    result.frame_bits == frame_bits and result.burst_bits == burst_bits
+  }
+
+  claim if succeeds { result.polynomials() == polynomials }
 
   Polynomials { ring_bits, field } = polynomials
   if not 1 <= burst_bits <= max_burst_bits { fail SetupError.burst_out_of_range }
@@ -72,11 +96,13 @@ pub fn check(frame_bits: Int, burst_bits: Int, polynomials: Polynomials) -> Desi
   longest = longest_frame(ring_bits, period)
   if frame_bits > longest { fail SetupError.frame_too_long(longest) }
   if frame_bits <= ring_bits + degree { fail SetupError.frame_too_short(ring_bits + degree + 1) }
+
+  proof fitting_frame_never_repeats(frame_bits, ring_bits, period, field)
   Design { frame_bits, burst_bits, ring_bits, field }
 }
 
 // The conditions of Fire's theorem, this package's limits, and room for one bit of data.
-spec fn is_fire_code(frame_bits: Int, burst_bits: Int, polynomials: Polynomials) -> Bool {
+pub spec fn is_fire_code(frame_bits: Int, burst_bits: Int, polynomials: Polynomials) -> Bool {
   Polynomials { ring_bits, field } = polynomials
   1 <= burst_bits <= gf2.degree(field) <= 32
     and 2 * burst_bits - 1 <= ring_bits <= 63
@@ -88,6 +114,13 @@ spec fn is_fire_code(frame_bits: Int, burst_bits: Int, polynomials: Polynomials)
 // Takes the shortest ring, and the lowest primitive polynomial that's enough for the frame.
 // A sender and a receiver choose separately, so changing this would change the wire format.
 pub fn choose(frame_bits: Int, burst_bits: Int) -> Design {
+  claim succeeds == can_choose(frame_bits, burst_bits)
+  claim if succeeds {
+    result.frame_bits == frame_bits and result.burst_bits == burst_bits
+  }
+
+  claim if succeeds { is_chosen(frame_bits, burst_bits, result.polynomials()) }
+
   if not 1 <= burst_bits <= max_burst_bits { fail SetupError.burst_out_of_range }
   ring_bits = 2 * burst_bits - 1
 
@@ -95,6 +128,9 @@ pub fn choose(frame_bits: Int, burst_bits: Int) -> Design {
   // covers no more than its own check bits is no use, as happens if its period divides that length.
   var longest_seen = 0
   for degree in burst_bits..=gf2.max_degree {
+    invariant least_degree(frame_bits, ring_bits, degree)
+      == least_degree(frame_bits, ring_bits, burst_bits)
+
     period = (1 << degree) - 1
     longest = longest_frame(ring_bits, period)
     if ring_bits + degree < longest and frame_bits <= longest {
@@ -108,7 +144,39 @@ pub fn choose(frame_bits: Int, burst_bits: Int) -> Design {
   fail SetupError.frame_too_long(longest_seen)
 }
 
+// The least degree, of `from` or more, whose primitive polynomials cover both this frame and one
+// with a bit of data.
+pub spec fn least_degree(frame_bits: Int, ring_bits: RingBits, from: Int) -> Int? {
+  require from >= 1
+  decreases 33 - from
+  claim if result is some(degree) { from <= degree <= 32 }
+
+  if from > 32 { return none }
+  period = (1 << from) - 1
+  if max(frame_bits, ring_bits + from + 1) <= ring_bits * (period / period.gcd(ring_bits)) {
+    from
+  } else {
+    least_degree(frame_bits, ring_bits, from + 1)
+  }
+}
+
+pub spec fn can_choose(frame_bits: Int, burst_bits: Int) -> Bool {
+  1 <= burst_bits <= 32
+    and least_degree(frame_bits, 2 * burst_bits - 1, burst_bits) is some(degree)
+    and 2 * burst_bits - 1 + degree < frame_bits
+}
+
+pub spec fn is_chosen(frame_bits: Int, burst_bits: Int, polynomials: Polynomials) -> Bool {
+  1 <= burst_bits <= 32
+    and polynomials.ring_bits == 2 * burst_bits - 1
+    and least_degree(frame_bits, 2 * burst_bits - 1, burst_bits) is some(degree)
+    and polynomials.field == gf2.lowest_primitive(degree)
+}
+
 // Both remainders repeat after the least common multiple of their periods.
 fn longest_frame(ring_bits: RingBits, period: Size) -> Size {
+  require period < 1 << gf2.max_degree
+  claim result < max_ring_bits << gf2.max_degree
+
   ring_bits * (period / period.gcd(ring_bits))
 }

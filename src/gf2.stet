@@ -164,6 +164,10 @@ pub fn period(modulus: Modulus) -> Size? {
 // Returns the lowest polynomial of a degree whose period is the longest possible.
 pub fn lowest_primitive(of_degree: Int) -> Modulus {
   require 1 <= of_degree <= max_degree
+  claim degree(result) == of_degree and period(result) == (1 << of_degree) - 1
+  claim every lower in (1 << of_degree) + 1..Int(result) by 2 {
+    period(u64(lower)) != (1 << of_degree) - 1
+  }
 
   for candidate in (1 << of_degree) + 1..2 << of_degree by 2 {
     if period(u64(candidate)) == (1 << of_degree) - 1 { return u64(candidate) }
