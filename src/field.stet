@@ -3,26 +3,70 @@
 // A *residue* is the remainder of a polynomial times x^64, as a CRC is. That lets one table both
 // shift a word in and reduce the result. The factor cancels when one residue is divided by another.
 
+part proofs/tables
+
+import ./algebra { is_reduced, reduced, shifted, times }
 import ./gf2 { Modulus }
 
-// Multiplies by a fixed polynomial. Each row has the products for one hex digit of the input.
-pub type Multiplier { rows: [[u32; 16]; 8] }
+pub spec fn residue_of(remainder: u64, m: u64) -> u64 { shifted(remainder, 64, m) }
 
-pub fn Multiplier.new(factor: u32, modulus: Modulus) -> Multiplier {
-  var rows = [[u32(0); 16]; 8], weight = gf2.remainder(factor, modulus)
-  for edit row in rows {
-    for bit in [1, 2, 4, 8] {
-      for lower in 0..bit { row[bit + lower] = row[lower] ^ weight }
-      weight = gf2.remainder(u64(weight) << 1, modulus)
-    }
+// Multiplies by a fixed polynomial. Each row has the products for one hex digit of the input.
+pub type Multiplier {
+  rows: [[u32; 16]; 8],
+  pub readonly factor: ProofOnly<u64>,
+  pub readonly modulus: ProofOnly<Modulus>,
+}
+  claim is_reduced(@factor, @modulus)
+  claim every at in 0..8 {
+    holds_products(@rows[at], 16, shifted(@factor, 4 * at, @modulus), @modulus)
   }
 
-  Multiplier { rows }
+pub fn Multiplier.new(factor: u32, modulus: Modulus) -> Multiplier {
+  spec first = reduced(factor, modulus)
+
+  claim result.factor == first and result.modulus == modulus
+
+  var rows = [[u32(0); 16]; 8], weight = gf2.remainder(factor, modulus)
+  for digit in 0..8 {
+    spec row_weight = shifted(first, 4 * digit, modulus)
+
+    invariant weight == row_weight
+    invariant every at in 0..digit {
+      holds_products(rows[at], 16, shifted(first, 4 * at, modulus), modulus)
+    }
+
+    var row = [u32(0); 16]
+    for place in 0..4 {
+      invariant weight == shifted(row_weight, place, modulus)
+      invariant holds_products(row, 1 << place, row_weight, modulus)
+
+      bit = 1 << place
+      for lower in 0..bit {
+        invariant holds_products(row, bit + lower, row_weight, modulus)
+
+        proof entry_is_a_sum(row_weight, place, lower, modulus)
+        row[bit + lower] = row[lower] ^ weight
+      }
+
+      proof gf2.double_power(weight, row_weight, place, modulus)
+      weight = gf2.remainder(u64(weight) << 1, modulus)
+    }
+
+    proof algebra.shifts_add(first, 4 * digit, 4, modulus)
+    rows[digit] = row
+  }
+
+  Multiplier { rows, factor: proof_only(first), modulus: proof_only(modulus) }
 }
 
 pub inline fn Multiplier.times(self, polynomial: u32) -> u32 {
+  claim result == times(@factor, polynomial, @modulus)
+
   var product = u32(0)
   for digit in 0..8 {
+    invariant product == times(@factor, low_digits(polynomial, digit), @modulus)
+
+    proof add_digit(@factor, polynomial, digit, @modulus)
     product ^= @rows[digit][Int((polynomial >> (4 * digit)) & 15)]
   }
 
@@ -31,8 +75,16 @@ pub inline fn Multiplier.times(self, polynomial: u32) -> u32 {
 
 // The multipliers are x^64 and x^96, for the two halves of a word.
 pub type Field { pub readonly modulus: Modulus, low_half: Multiplier, high_half: Multiplier }
+  claim algebra.is_field(@modulus)
+  claim @low_half.modulus == @modulus, @low_half.factor == shifted(1, 64, @modulus)
+  claim @high_half.modulus == @modulus, @high_half.factor == shifted(1, 96, @modulus)
 
 pub fn Field.new(modulus: Modulus) -> Field {
+  proved require algebra.is_field(modulus)
+  claim result.modulus == modulus
+
+  proof algebra.already_reduced(shifted(1, 64, modulus), modulus)
+  proof algebra.already_reduced(shifted(1, 96, modulus), modulus)
   Field {
     modulus,
     low_half: Multiplier.new(gf2.power_of_x(64, modulus), modulus),
@@ -43,12 +95,21 @@ pub fn Field.new(modulus: Modulus) -> Field {
 // Returns the residue of high * x^64 + low, given the residue of `high`. Adding that to just the
 // low half lets a loop look up the high half without waiting for the word before.
 pub inline fn Field.residue(self, low: u64, residue_of_high: u32 = 0) -> u32 {
+  claim result == residue_of(reduced(low ^ u64(residue_of_high), @modulus), @modulus)
+
+  proof halves_add_up(low, residue_of_high, @modulus)
   @high_half.times(u32(low >> 32)) ^ @low_half.times(u32.wrap(low) ^ residue_of_high)
 }
 
 // Returns the residue of polynomial * x^shift.
 pub fn Field.shifted_residue(self, polynomial: u32, shift: Size) -> u32 {
   require shift < 64
+  claim result == residue_of(shifted(reduced(polynomial, @modulus), shift, @modulus), @modulus)
+
+  proof if shift > 0 {
+    prove (u64(polynomial) >> 1) >> (63 - shift) == u64(polynomial) >> (64 - shift) by bits
+    spill_is_carried(polynomial, shift, @modulus)
+  }
 
   // The high word takes two shifts, since one of 64 bits isn't allowed.
   @residue(u64(polynomial) <<% shift, @residue((u64(polynomial) >> 1) >> (63 - shift)))
@@ -56,11 +117,36 @@ pub fn Field.shifted_residue(self, polynomial: u32, shift: Size) -> u32 {
 
 // Returns the residue of a quotient, given those of its parts. The divisor mustn't be 0.
 pub fn Field.divide(self, dividend: u32, divisor: u32) -> u32 {
-  @residue(gf2.divide(dividend, divisor, @modulus) else panic("only 0 has no inverse in a field"))
+  claim is_reduced(result, @modulus)
+  claim times(reduced(divisor, @modulus), result, @modulus)
+    == residue_of(reduced(dividend, @modulus), @modulus)
+
+  quotient = @quotient(dividend, divisor)
+  proof algebra.product_of_shifts(
+    reduced(divisor, @modulus),
+    0,
+    reduced(quotient, @modulus),
+    64,
+    @modulus,
+  )
+  @residue(quotient)
 }
 
 // Returns a table that divides by a remainder, which mustn't be 0.
 pub fn Field.divider(self, divisor: u32) -> Multiplier {
-  inverse = gf2.divide(1, divisor, @modulus) else panic("only 0 has no inverse in a field")
-  Multiplier.new(gf2.remainder(inverse, @modulus), @modulus)
+  claim result.modulus == @modulus
+    and times(reduced(divisor, @modulus), result.factor, @modulus) == 1
+
+  inverse = gf2.remainder(@quotient(1, divisor), @modulus)
+  proof algebra.already_reduced(inverse, @modulus)
+  Multiplier.new(inverse, @modulus)
+}
+
+fn Field.quotient(self, dividend: u32, divisor: u32) -> u64 {
+  claim times(reduced(divisor, @modulus), reduced(result, @modulus), @modulus)
+    == reduced(dividend, @modulus)
+
+  quotient = gf2.divide(dividend, divisor, @modulus) else panic("only 0 has no inverse in a field")
+  proof algebra.times_commutes(reduced(divisor, @modulus), quotient, @modulus)
+  quotient
 }

@@ -205,3 +205,39 @@ pub proof fn remainders_commute(a: u64, b: u64, m: u64) {
   times_commutes(a, b, m)
   already_reduced(b, m)
 }
+
+// The bits that a shift pushes out of a word stand at x^64 and above.
+pub proof fn shift_spills(p: u64, n: Int, m: u64) {
+  require 0 < n < 64
+  claim shifted(reduced(p, m), n, m)
+    == shifted(reduced(p >> (64 - n), m), 64, m) ^ reduced(p <<% n, m)
+
+  (high, low) = (p >> (64 - n), (p <<% n) >> n)
+  word_splits(p, n)
+  times_sum(1, high <<% (64 - n), low, m)
+  times_shifted_word(1, high, 64 - n, m)
+  times_shifted_word(1, low, n, m)
+  sum_shifted(reduced(high <<% (64 - n), m), reduced(low, m), n, m)
+  shifts_add(reduced(high, m), 64 - n, n, m)
+}
+
+proof fn word_splits(p: u64, n: Int) {
+  spec high = p >> (64 - n)
+  spec low = (p <<% n) >> n
+
+  require 0 < n < 64
+
+  claim p == (high <<% (64 - n)) ^ low and low <<% n == p <<% n by bits
+  claim high.bit_width() <= n and low.bit_width() <= 64 - n by bits
+}
+
+// Multiplying by a factor and by its inverse changes nothing.
+pub proof fn inverse_undoes(a: u64, factor: u64, inverse: u64, m: u64) {
+  require is_reduced(a, m), is_reduced(factor, m), is_reduced(inverse, m)
+  require times(factor, inverse, m) == 1
+  claim times(times(inverse, a, m), factor, m) == a
+
+  factors_swap(inverse, a, factor, m)
+  remainders_commute(factor, inverse, m)
+  already_reduced(a, m)
+}
