@@ -92,3 +92,13 @@ pub spec fn is_period(shifts: Int, m: u64) -> Bool {
 
   shifts >= 1 and shifted(1, shifts, m) == 1 and every n in 1..shifts { shifted(1, n, m) != 1 }
 }
+
+// The polynomial x^bits + 1.
+pub spec fn ring_of(bits: Int) -> u64 {
+  opaque
+
+  require 1 <= bits <= 63
+  claim result >= 2 and result & 1 == 1 and result.bit_width() == bits + 1 by bits
+
+  (u64(1) <<% bits) ^ 1
+}

@@ -241,3 +241,12 @@ pub proof fn inverse_undoes(a: u64, factor: u64, inverse: u64, m: u64) {
   remainders_commute(factor, inverse, m)
   already_reduced(a, m)
 }
+
+pub proof fn times_ring(a: u64, bits: Int, m: u64) {
+  require 1 <= bits <= 63
+  claim times(a, ring_of(bits), m) == shifted(a, bits, m) ^ a
+
+  unfold ring_of(bits)
+  times_sum(a, u64(1) <<% bits, 1, m)
+  times_shifted_word(a, 1, bits, m)
+}
