@@ -206,7 +206,7 @@ simd fn Code.remainders(self, frame: [u8]) -> Remainders {
 
   odd_bits = @frame_bits() % 64
   if odd_bits > 0 {
-    tail = wire.first_bits(frame[8 * words..], odd_bits, @order)
+    tail = wire.first_bits(frame, 8 * words, odd_bits, @order)
     ring = @ring.shift_in(ring >> (64 - odd_bits), (ring <<% odd_bits) | tail)
     field = word ^ u64(residue)
     residue = @field.residue(field >> (64 - odd_bits))

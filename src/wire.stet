@@ -1,33 +1,113 @@
 // Reads and flips a frame's bits by their position on the wire. In a number, the bit that was sent
 // last is the lowest.
 
+part proofs/bits
+
+import ./algebra { reduced, shifted, times_x }
+
 // Which bit of each byte is sent first. SPI, I2C and CAN usually send the highest, and a UART, as
 // on RS-485, sends the lowest. A burst that crosses two bytes is only one run in the wire's own
 // order.
 pub type BitOrder = high_first | low_first
 
-// Returns the 64 bits that start at a byte.
-pub inline fn word_at(frame: [u8], byte: Size, order: BitOrder) -> u64 {
-  in_wire_order(frame.load_le64(byte), order)
+// The bit at a position, as 0 or 1. The first that's sent is at 0.
+pub spec fn bit_at(frame: [u8], at: Int, order: BitOrder) -> u64 {
+  opaque
+
+  claim result <= 1
+
+  if 0 <= at < 8 * frame.size { bit_of_byte(frame[at / 8], at % 8, order) } else { 0 }
 }
 
-// Returns the first few bits of these bytes.
-pub fn first_bits(bytes: [u8], count: Int, order: BitOrder) -> u64 {
-  require 0 < count < 64
+spec fn bit_of_byte(byte: u8, at: Int, order: BitOrder) -> u64 {
+  coefficient(byte, if order is :high_first { 7 - at } else { at })
+}
 
-  in_wire_order(bytes.load_le64_padded(), order) >> (64 - count)
+pub spec fn coefficient(polynomial: u64, power: Int) -> u64 {
+  opaque
+
+  claim result <= 1
+  claim if power < 0 or power >= polynomial.bit_width() { result == 0 } by bits
+
+  if 0 <= power < 64 { (polynomial >> power) & 1 } else { 0 }
+}
+
+// What a plain shift register holds after a frame's first bits have gone in, one at a time.
+pub spec fn register_after(frame: [u8], count: Int, order: BitOrder, m: u64) -> u64 {
+  opaque
+
+  claim if count == 0 { result == 0 }
+  claim if m >= 2 { algebra.is_reduced(result, m) }
+
+  if count <= 0 { return 0 }
+  earlier = times_x(register_after(frame, count - 1, order, m), m)
+  proof algebra.sum_is_reduced(earlier, bit_at(frame, count - 1, order), m)
+  earlier ^ bit_at(frame, count - 1, order)
+}
+
+// Whether a word holds just the `count` bits from `start` on.
+pub spec fn holds_bits(word: u64, frame: [u8], start: Int, count: Int, order: BitOrder) -> Bool {
+  opaque
+
+  word.bit_width() <= count and every at in 0..count {
+    bit_at(frame, start + at, order) == coefficient(word, count - 1 - at)
+  }
+}
+
+// Whether two frames differ in just the bits of a pattern whose lowest bit is at `last`.
+pub spec fn differ_by(a: [u8], b: [u8], pattern: u64, last: Int, order: BitOrder) -> Bool {
+  opaque
+
+  claim if result { a.size == b.size }
+
+  a.size == b.size and every at in 0..8 * a.size {
+    bit_at(b, at, order) == bit_at(a, at, order) ^ coefficient(pattern, last - at)
+  }
+}
+
+// Returns the 64 bits that start at a byte.
+pub inline fn word_at(frame: [u8], byte: Size, order: BitOrder) -> u64 {
+  require byte + 8 <= frame.size
+  claim holds_bits(result, frame, 8 * byte, 64, order)
+
+  loaded = frame.load_le64(byte)
+  word = in_wire_order(loaded, order)
+  proof load_holds_bits(word, loaded, frame, byte, 64, order)
+  word
+}
+
+// Returns the first few bits that start at a byte.
+pub fn first_bits(frame: [u8], byte: Size, count: Int, order: BitOrder) -> u64 {
+  require byte <= frame.size, 0 < count < 64
+  claim holds_bits(result, frame, 8 * byte, count, order)
+
+  loaded = frame[byte..].load_le64_padded()
+  word = in_wire_order(loaded, order) >> (64 - count)
+  proof load_holds_bits(word, loaded, frame, byte, count, order)
+  word
 }
 
 // Flips the bits of a pattern whose lowest bit is at the position `last`.
 pub fn flip(edit frame: [u8], pattern: u64, last: Size, order: BitOrder) {
+  require last < 8 * frame.size, pattern.bit_width() <= last + 1
+  claim differ_by(old frame, frame, pattern, last, order)
+  claim never panics
+
   shift = 7 - last % 8
   var byte = last / 8, rest = pattern >> (8 - shift)
+  proof next_byte(pattern, -shift)
   frame[byte] ^= in_memory_order(u8.wrap(pattern <<% shift), order)
   while rest != 0 {
+    invariant 0 <= byte <= last / 8, rest == terms_from(pattern, last + 1 - 8 * byte)
+    invariant has_flipped_bytes(old frame, frame, byte, pattern, last, order)
+
+    proof next_byte(pattern, last + 1 - 8 * byte)
     byte -= 1
     frame[byte] ^= in_memory_order(u8.wrap(rest), order)
     rest >>= 8
   }
+
+  proof flipping_bytes_flips_bits(old frame, frame, byte, pattern, last, order)
 }
 
 inline fn in_wire_order(little_endian: u64, order: BitOrder) -> u64 {
