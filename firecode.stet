@@ -6,8 +6,11 @@
 
 pub module
 
+part src/proofs/scanning
+
+import ./src/algebra { is_reduced, reduced, shifted }
 import ./src/design { Design }
-import ./src/field { Field, Multiplier }
+import ./src/field { Field, Multiplier, residue_of }
 import ./src/logarithm { Logarithms }
 import ./src/ring { Ring, Trapped }
 import ./src/tally as counts
@@ -44,7 +47,7 @@ pub type Code {
   ring_divider: Multiplier,  // Divides a residue by that of x^c + 1.
   turns: Logarithms,         // To the base x^c, which is one whole turn of the ring.
 }
-  claim @ring.bits == @design.ring_bits
+  claim @ring.bits == @design.ring_bits, @field.modulus == @design.field
 
 type Remainders { ring: u64, residue: u32 }
 
@@ -125,6 +128,9 @@ pub fn Code.seal(self, edit frame: [u8]) fails FrameError {
 // Mends a frame in place, and counts it in the tally. Returns the burst that it undid, or none if
 // the frame was clean. A frame that's rejected is left as it came.
 pub fn Code.mend(self, edit frame: [u8], edit tally: Tally) -> Burst? fails FrameError {
+  // A sealed frame reads as clean, and no other does.
+  claim (succeeds and result is none) == @is_sealed(old frame)
+
   // Only a burst that lies inside the frame changes it.
   claim if fails or result is none { frame == old frame }
   claim if succeeds and result is some(burst) { @covers(burst) }
@@ -160,10 +166,12 @@ pub fn Code.mend(self, edit frame: [u8], edit tally: Tally) -> Burst? fails Fram
 // Finds the burst that damaged a frame, or returns none if its check bits are right.
 pub fn Code.locate(self, frame: [u8]) -> Burst? fails FrameError {
   claim if frame.size != @frame_bytes() { fails }
+  claim (succeeds and result is none) == @is_sealed(frame)
   claim if succeeds and result is some(burst) { @covers(burst) }
 
   if frame.size != @frame_bytes() { fail :wrong_size }
   found = @remainders(frame)
+  proof algebra.shift_cancels(@remainder_by(frame, @field.modulus), 0, 64, @field.modulus)
   if found.ring == 0 and found.residue == 0 { return none }
 
   // A burst that's short enough can't be a multiple of either polynomial.
@@ -184,6 +192,17 @@ pub fn Code.locate(self, frame: [u8]) -> Burst? fails FrameError {
   Burst { start: latest_start - turns * @ring.bits, length, pattern }
 }
 
+// Whether a frame has the right size, and is a multiple of both polynomials.
+pub spec fn Code.is_sealed(self, frame: [u8]) -> Bool {
+  frame.size == @frame_bytes()
+    and @remainder_by(frame, @ring.modulus()) == 0
+    and @remainder_by(frame, @field.modulus) == 0
+}
+
+spec fn Code.remainder_by(self, frame: [u8], m: u64) -> u64 {
+  wire.register_after(frame, @frame_bits(), @order, m)
+}
+
 // Whether a burst is short enough to mend, and all of its bits are in the frame.
 spec fn Code.covers(self, burst: Burst) -> Bool {
   burst.length == u64(burst.pattern).bit_width()
@@ -194,19 +213,39 @@ spec fn Code.covers(self, burst: Burst) -> Bool {
 // Runs the frame through both registers in one pass, a word at a time.
 simd fn Code.remainders(self, frame: [u8]) -> Remainders {
   require frame.size == @frame_bytes()
+  claim result.ring == @remainder_by(frame, @ring.modulus())
+  claim result.residue == residue_of(@remainder_by(frame, @field.modulus), @field.modulus)
 
   // The field runs one word behind, so that a partial word at the end can join the one before it.
   var ring = u64(0), word = u64(0), residue = u32(0)
   words = @frame_bits() / 64
   for index in 0..words {
+    spec field_so_far = wire.register_after(frame, 64 * index, @order, @field.modulus)
+
+    invariant reduced(word ^ u64(residue), @field.modulus) == field_so_far
+    invariant reduced(ring, @ring.modulus())
+      == wire.register_after(frame, 64 * index, @order, @ring.modulus())
+
     residue = @field.residue(word, residue)
     word = wire.word_at(frame, 8 * index, @order)
     ring = @ring.shift_in(ring, word)
+    proof {
+      wire.word_goes_in(word, frame, 64 * index, 64, @order, @ring.modulus())
+      wire.word_goes_in(word, frame, 64 * index, 64, @order, @field.modulus)
+      residue_joins_word(word, field_so_far, @field.modulus)
+    }
   }
 
   odd_bits = @frame_bits() % 64
   if odd_bits > 0 {
     tail = wire.first_bits(frame, 8 * words, odd_bits, @order)
+    proof {
+      wire.word_goes_in(tail, frame, 64 * words, odd_bits, @order, @ring.modulus())
+      wire.word_goes_in(tail, frame, 64 * words, odd_bits, @order, @field.modulus)
+      tail_joins_word(ring, tail, odd_bits, @ring.modulus())
+      tail_joins_word(word ^ u64(residue), tail, odd_bits, @field.modulus)
+    }
+
     ring = @ring.shift_in(ring >> (64 - odd_bits), (ring <<% odd_bits) | tail)
     field = word ^ u64(residue)
     residue = @field.residue(field >> (64 - odd_bits))

@@ -1,7 +1,7 @@
 // Reads and flips a frame's bits by their position on the wire. In a number, the bit that was sent
 // last is the lowest.
 
-part proofs/bits
+part proofs/bits, proofs/registers
 
 import ./algebra { reduced, shifted, times_x }
 
@@ -48,6 +48,8 @@ pub spec fn register_after(frame: [u8], count: Int, order: BitOrder, m: u64) -> 
 // Whether a word holds just the `count` bits from `start` on.
 pub spec fn holds_bits(word: u64, frame: [u8], start: Int, count: Int, order: BitOrder) -> Bool {
   opaque
+
+  claim if result { word.bit_width() <= count }
 
   word.bit_width() <= count and every at in 0..count {
     bit_at(frame, start + at, order) == coefficient(word, count - 1 - at)

@@ -47,7 +47,9 @@ pub proof fn horner(a: u64, p: u64, m: u64) {
   claim times(a, p, m) == times_x(times(a, p >> 1, m), m) ^ times_low_bit(a, p)
 }
 
-proof fn regroup(a: u64, b: u64, c: u64, d: u64) { claim (a ^ b) ^ (c ^ d) == (a ^ c) ^ (b ^ d) }
+pub proof fn regroup(a: u64, b: u64, c: u64, d: u64) {
+  claim (a ^ b) ^ (c ^ d) == (a ^ c) ^ (b ^ d)
+}
 
 pub proof fn sum_times(a: u64, b: u64, p: u64, m: u64) {
   claim times(a ^ b, p, m) == times(a, p, m) ^ times(b, p, m)
