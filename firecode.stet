@@ -6,13 +6,14 @@
 
 pub module
 
-part src/proofs/scanning
+part src/proofs/scanning, src/proofs/sealing
 
-import ./src/algebra { is_reduced, reduced, shifted }
+import ./src/algebra { is_reduced, reduced, shifted, times }
 import ./src/design { Design }
 import ./src/field { Field, Multiplier, residue_of }
+import ./src/gf2
 import ./src/logarithm { Logarithms }
-import ./src/ring { Ring, Trapped }
+import ./src/ring { Ring, Trapped, turns_change_nothing }
 import ./src/tally as counts
 import ./src/wire
 
@@ -48,6 +49,12 @@ pub type Code {
   turns: Logarithms,         // To the base x^c, which is one whole turn of the ring.
 }
   claim @ring.bits == @design.ring_bits, @field.modulus == @design.field
+  claim @ring_divider.modulus == @field.modulus
+  claim times(
+    residue_of(reduced(@ring.modulus(), @field.modulus), @field.modulus),
+    @ring_divider.factor,
+    @field.modulus,
+  ) == 1
 
 type Remainders { ring: u64, residue: u32 }
 
@@ -84,6 +91,7 @@ pub fn Code.new(
   }
 
   field = Field.new(checked.field)
+  proof ring_has_an_inverse(checked)
   Code {
     design: checked,
     order,
@@ -111,6 +119,11 @@ pub fn Code.polynomials(self) -> Polynomials { @design.polynomials() }
 pub fn Code.seal(self, edit frame: [u8]) fails FrameError {
   claim fails == (frame.size != @frame_bytes())
   claim if fails { frame == old frame }
+  claim if succeeds {
+    @is_sealed(frame) and @differ_only_in_check_bits(old frame, frame)
+  }
+
+  claim never panics
   claim never allocates
   claim terminates
 
@@ -119,10 +132,26 @@ pub fn Code.seal(self, edit frame: [u8]) fails FrameError {
   // Adding the ring's remainder clears it. Adding a multiple of x^c + 1 then keeps it clear, and
   // one such multiple clears the field's too. Both fit in the check bits.
   found = @remainders(frame)
-  multiple = u64(@ring_divider.times(found.residue ^ @field.residue(found.ring)))
+  added = @field.residue(found.ring)
+  multiple = u64(@ring_divider.times(found.residue ^ added))
+  proof {
+    prove added == residue_of(reduced(found.ring, @field.modulus), @field.modulus)
+    sum_widens(found.residue, added)
+    remainder = @remainder_by(frame, @field.modulus)
+    multiple_clears_the_field(self, found.ring, remainder, found.residue ^ added, multiple)
+    multiple_clears_the_ring(self, found.ring, multiple)
+  }
+
   last = @frame_bits() - 1
   wire.flip(edit frame, found.ring ^ multiple, last, @order)
+  spec halfway = frame
   wire.flip(edit frame, multiple, last - @ring.bits, @order)
+  proof {
+    flip_adds_to_remainders(self, old frame, halfway, found.ring ^ multiple, 0)
+    flip_adds_to_remainders(self, halfway, frame, multiple, @ring.bits)
+    flip_stays_in_check_bits(self, old frame, old frame, halfway, found.ring ^ multiple, 0)
+    flip_stays_in_check_bits(self, old frame, halfway, frame, multiple, @ring.bits)
+  }
 }
 
 // Mends a frame in place, and counts it in the tally. Returns the burst that it undid, or none if
@@ -201,6 +230,15 @@ pub spec fn Code.is_sealed(self, frame: [u8]) -> Bool {
 
 spec fn Code.remainder_by(self, frame: [u8], m: u64) -> u64 {
   wire.register_after(frame, @frame_bits(), @order, m)
+}
+
+// Whether two frames have the same data, and the same spare bits.
+pub spec fn Code.differ_only_in_check_bits(self, a: [u8], b: [u8]) -> Bool {
+  opaque
+
+  a.size == b.size and every at in 0..8 * a.size {
+    @data_bits() <= at < @frame_bits() or wire.bit_at(a, at, @order) == wire.bit_at(b, at, @order)
+  }
 }
 
 // Whether a burst is short enough to mend, and all of its bits are in the frame.

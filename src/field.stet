@@ -134,10 +134,11 @@ pub fn Field.divide(self, dividend: u32, divisor: u32) -> u32 {
 
 // Returns a table that divides by a remainder, which mustn't be 0.
 pub fn Field.divider(self, divisor: u32) -> Multiplier {
-  claim result.modulus == @modulus
-    and times(reduced(divisor, @modulus), result.factor, @modulus) == 1
+  proved require is_reduced(divisor, @modulus), divisor != 0
+  claim result.modulus == @modulus and times(divisor, result.factor, @modulus) == 1
 
   inverse = gf2.remainder(@quotient(1, divisor), @modulus)
+  proof algebra.already_reduced(divisor, @modulus)
   proof algebra.already_reduced(inverse, @modulus)
   Multiplier.new(inverse, @modulus)
 }

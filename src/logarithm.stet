@@ -1,6 +1,7 @@
 // Finds which power of a base a residue is, by baby steps and giant steps. The table holds the
 // first 64 powers, and each giant step divides by the 64th.
 
+import ./algebra
 import ./field { Field, Multiplier }
 import ./gf2
 
@@ -14,6 +15,7 @@ pub fn Logarithms.new(field: Field, base_exponent: Size) -> Logarithms {
   var powers = [field.residue(1); baby_steps]
   for exponent in 1..baby_steps { powers[exponent] = base.times(powers[exponent - 1]) }
 
+  proof algebra.shift_cancels(1, 0, base_exponent * baby_steps, field.modulus)
   giant_step = field.divider(gf2.power_of_x(base_exponent * baby_steps, field.modulus))
   Logarithms { powers, giant_step }
 }

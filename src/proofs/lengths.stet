@@ -40,3 +40,10 @@ proof fn common_multiple_is_long(ring_bits: RingBits, turns: Int, period: Size, 
     quotient_bound(period, period.gcd(ring_bits), turns + 1)
   }
 }
+
+pub proof fn field_has_not_repeated(checked: Design, turns: Int) {
+  require turns >= 1, checked.ring_bits * turns < checked.frame_bits
+  claim algebra.shifted(1, checked.ring_bits * turns, checked.field) != 1
+
+  unfold turns_differ(checked.frame_bits, checked.ring_bits, checked.field)
+}

@@ -89,7 +89,7 @@ pub proof fn double_power(power: u32, a: u64, n: Int, m: Modulus) {
   algebra.shifts_add(a, n, 1, m)
 }
 
-proof fn degree_grows(a: u64, b: u64) {
+pub proof fn degree_grows(a: u64, b: u64) {
   claim if a <= b { degree(a) <= degree(b) } by bits
   claim degree(a ^ b) <= degree(a) or degree(a ^ b) <= degree(b) by bits
 }
