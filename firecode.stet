@@ -49,6 +49,7 @@ pub type Code {
   turns: Logarithms,         // To the base x^c, which is one whole turn of the ring.
 }
   claim @ring.bits == @design.ring_bits, @field.modulus == @design.field
+  claim @turns.base_exponent == @ring.bits, @turns.modulus == @field.modulus
   claim @ring_divider.modulus == @field.modulus
   claim times(
     residue_of(reduced(@ring.modulus(), @field.modulus), @field.modulus),
