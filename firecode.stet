@@ -6,14 +6,14 @@
 
 pub module
 
-part src/proofs/scanning, src/proofs/sealing
+part src/proofs/scanning, src/proofs/sealing, src/proofs/locating
 
 import ./src/algebra { is_reduced, reduced, shifted, times }
 import ./src/design { Design }
 import ./src/field { Field, Multiplier, residue_of }
 import ./src/gf2
 import ./src/logarithm { Logarithms }
-import ./src/ring { Ring, Trapped, turns_change_nothing }
+import ./src/ring { Ring, Trapped, only_one_burst_explains, turns_change_nothing }
 import ./src/tally as counts
 import ./src/wire
 
@@ -195,31 +195,61 @@ pub fn Code.mend(self, edit frame: [u8], edit tally: Tally) -> Burst? fails Fram
 
 // Finds the burst that damaged a frame, or returns none if its check bits are right.
 pub fn Code.locate(self, frame: [u8]) -> Burst? fails FrameError {
-  claim if frame.size != @frame_bytes() { fails }
+  claim (fails :wrong_size) == (frame.size != @frame_bytes())
   claim (succeeds and result is none) == @is_sealed(frame)
-  claim if succeeds and result is some(burst) { @covers(burst) }
+  claim if succeeds and result is some(burst) { @covers(burst) and @explains(burst, frame) }
+  claim every burst: Burst {
+    if @explains(burst, frame) { succeeds and result == burst }
+  }
+
+  claim never panics
+  claim terminates
 
   if frame.size != @frame_bytes() { fail :wrong_size }
   found = @remainders(frame)
   proof algebra.shift_cancels(@remainder_by(frame, @field.modulus), 0, 64, @field.modulus)
+  prove every burst: Burst {
+    if @explains(burst, frame) {
+      found.residue != 0 and @ring.explains(@as_trapped(burst), found.ring, @design.burst_bits)
+    }
+  } by {
+    burst_shows_in_both(self, burst, frame)
+  }
+
   if found.ring == 0 and found.residue == 0 { return none }
 
   // A burst that's short enough can't be a multiple of either polynomial.
   if found.residue == 0 { fail :not_a_burst }
-  Trapped { pattern, offset } = @ring.trap(found.ring, @design.burst_bits) else fail :not_a_burst
+  trapped = @ring.trap(found.ring, @design.burst_bits) else fail :not_a_burst
+  Trapped { pattern, offset } = trapped
   length = u64(pattern).bit_width()
 
   // The damage is pattern * x^(offset + c * turns), and the ring can't tell how many turns that is.
   // Dividing the known part out of the field's remainder leaves x^(c * turns).
+  proof field_sees_every_pattern(self, pattern, offset)
   power = @field.divide(found.residue, @field.shifted_residue(pattern, offset))
 
   // Each turn moves the burst c bits toward the frame's first bit, which it mustn't pass.
   latest_start = @frame_bits() - offset - length
-  turns = @turns.find(power, latest_start / @ring.bits) else fail :outside_frame
+  least_turns = @turns.find(power, latest_start / @ring.bits)
+  prove every burst: Burst {
+    if @explains(burst, frame) {
+      least_turns is some(turns)
+        and burst.pattern == pattern
+        and burst.start == latest_start - turns * @ring.bits
+    }
+  } by {
+    tried = least_turns else (latest_start / @ring.bits + 1)
+    search_finds_burst(self, burst, frame, trapped, power, tried)
+  }
+
+  turns = least_turns else fail :outside_frame
 
   // So a burst is kept inside the frame by the rejection above, and never by a panic below.
   prove turns * @ring.bits <= latest_start
-  Burst { start: latest_start - turns * @ring.bits, length, pattern }
+  located = Burst { start: latest_start - turns * @ring.bits, length, pattern }
+  proof found_burst_explains(self, located, frame, trapped, turns)
+  located
 }
 
 // Whether a frame has the right size, and is a multiple of both polynomials.
@@ -244,7 +274,8 @@ pub spec fn Code.differ_only_in_check_bits(self, a: [u8], b: [u8]) -> Bool {
 
 // Whether a burst is short enough to mend, and all of its bits are in the frame.
 spec fn Code.covers(self, burst: Burst) -> Bool {
-  burst.length == u64(burst.pattern).bit_width()
+  burst.pattern & 1 == 1
+    and burst.length == u64(burst.pattern).bit_width()
     and burst.length <= @burst_bits()
     and burst.start + burst.length <= @frame_bits()
 }

@@ -117,18 +117,12 @@ pub fn Field.shifted_residue(self, polynomial: u32, shift: Size) -> u32 {
 
 // Returns the residue of a quotient, given those of its parts. The divisor mustn't be 0.
 pub fn Field.divide(self, dividend: u32, divisor: u32) -> u32 {
+  proved require is_reduced(dividend, @modulus), is_reduced(divisor, @modulus), divisor != 0
   claim is_reduced(result, @modulus)
-  claim times(reduced(divisor, @modulus), result, @modulus)
-    == residue_of(reduced(dividend, @modulus), @modulus)
+  claim times(divisor, result, @modulus) == residue_of(dividend, @modulus)
 
   quotient = @quotient(dividend, divisor)
-  proof algebra.product_of_shifts(
-    reduced(divisor, @modulus),
-    0,
-    reduced(quotient, @modulus),
-    64,
-    @modulus,
-  )
+  proof algebra.product_of_shifts(divisor, 0, reduced(quotient, @modulus), 64, @modulus)
   @residue(quotient)
 }
 
@@ -144,10 +138,17 @@ pub fn Field.divider(self, divisor: u32) -> Multiplier {
 }
 
 fn Field.quotient(self, dividend: u32, divisor: u32) -> u64 {
-  claim times(reduced(divisor, @modulus), reduced(result, @modulus), @modulus)
-    == reduced(dividend, @modulus)
+  proved require is_reduced(dividend, @modulus), is_reduced(divisor, @modulus), divisor != 0
+  claim times(divisor, reduced(result, @modulus), @modulus) == dividend
+  claim never panics
 
-  quotient = gf2.divide(dividend, divisor, @modulus) else panic("only 0 has no inverse in a field")
-  proof algebra.times_commutes(reduced(divisor, @modulus), quotient, @modulus)
+  proof algebra.remainder_shares_no_factor(divisor, @modulus)
+  quotient = gf2.divide(dividend, divisor, @modulus) else never
+  proof {
+    algebra.already_reduced(dividend, @modulus)
+    algebra.already_reduced(divisor, @modulus)
+    algebra.times_commutes(divisor, quotient, @modulus)
+  }
+
   quotient
 }
