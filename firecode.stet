@@ -6,7 +6,7 @@
 
 pub module
 
-part src/proofs/scanning, src/proofs/sealing, src/proofs/locating
+part src/proofs/scanning, src/proofs/sealing, src/proofs/locating, src/proofs/mending
 
 import ./src/algebra { is_reduced, reduced, shifted, times }
 import ./src/design { Design }
@@ -38,6 +38,8 @@ FrameError is Shown {
 // A run of `length` bits whose first and last are bad. `start` counts from the first bit that was
 // sent, which is 0. Written in binary, `pattern` has a 1 for each bad bit, in the order they came.
 pub data Burst { start: Size, length: BurstBits, pattern: u32 }
+
+fn Burst.last(self) -> Int { @start + @length - 1 }
 
 // A code for frames of one length. It holds its own tables, and never changes.
 pub type Code {
@@ -158,12 +160,23 @@ pub fn Code.seal(self, edit frame: [u8]) fails FrameError {
 // Mends a frame in place, and counts it in the tally. Returns the burst that it undid, or none if
 // the frame was clean. A frame that's rejected is left as it came.
 pub fn Code.mend(self, edit frame: [u8], edit tally: Tally) -> Burst? fails FrameError {
+  // Every burst that the code covers is found and undone.
+  claim every sent: List<u8> {
+    every burst: Burst {
+      if @is_sealed(sent) and @differ_by(sent, old frame, burst) {
+        succeeds and result == burst and frame == sent
+      }
+    }
+  }
+
   // A sealed frame reads as clean, and no other does.
   claim (succeeds and result is none) == @is_sealed(old frame)
 
-  // Only a burst that lies inside the frame changes it.
+  // Only a burst that lies inside the frame changes it, and that leaves it sealed.
   claim if fails or result is none { frame == old frame }
-  claim if succeeds and result is some(burst) { @covers(burst) }
+  claim if succeeds and result is some(burst) {
+    @differ_by(frame, old frame, burst) and @is_sealed(frame)
+  }
 
   // The frame is counted once, under what became of it.
   claim tally.rejected == old tally.rejected + Int(fails)
@@ -175,7 +188,16 @@ pub fn Code.mend(self, edit frame: [u8], edit tally: Tally) -> Burst? fails Fram
   }
 
   claim never allocates
+  claim never panics except [counts.count_clean, counts.count_rejected, counts.count_burst]
   claim terminates
+
+  prove every sent: List<u8> {
+    every burst: Burst {
+      if @is_sealed(sent) and @differ_by(sent, frame, burst) { @explains(burst, frame) }
+    }
+  } by {
+    burst_explains_its_damage(self, sent, burst, frame)
+  }
 
   located = @locate(frame) catch e {
     counts.count_rejected(edit tally)
@@ -185,8 +207,17 @@ pub fn Code.mend(self, edit frame: [u8], edit tally: Tally) -> Burst? fails Fram
   match located {
     none => counts.count_clean(edit tally)
     some(burst) => {
-      wire.flip(edit frame, burst.pattern, burst.start + burst.length - 1, @order)
+      wire.flip(edit frame, burst.pattern, burst.last(), @order)
       counts.count_burst(edit tally, burst.length)
+      proof {
+        wire.flipping_is_symmetric(old frame, frame, burst.pattern, burst.last(), @order)
+        burst_explains_its_damage(self, frame, burst, old frame)
+        prove every sent: List<u8> {
+          if @differ_by(sent, old frame, burst) { frame == sent }
+        } by {
+          wire.flipping_twice_restores(sent, old frame, frame, burst.pattern, burst.last(), @order)
+        }
+      }
     }
   }
 
@@ -278,6 +309,11 @@ spec fn Code.covers(self, burst: Burst) -> Bool {
     and burst.length == u64(burst.pattern).bit_width()
     and burst.length <= @burst_bits()
     and burst.start + burst.length <= @frame_bits()
+}
+
+// Whether two frames differ in just the bad bits of a burst that the code covers.
+pub spec fn Code.differ_by(self, a: [u8], b: [u8], burst: Burst) -> Bool {
+  @covers(burst) and wire.differ_by(a, b, burst.pattern, burst.last(), @order)
 }
 
 // Runs the frame through both registers in one pass, a word at a time.

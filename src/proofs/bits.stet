@@ -133,6 +133,19 @@ proof fn bit_of_sum(a: u8, b: u8, at: Int) {
     == coefficient(a, at) ^ coefficient(b, 7 - at) by bits
 }
 
+pub proof fn flipping_is_symmetric(a: [u8], b: [u8], pattern: u64, last: Int, order: BitOrder) {
+  require differ_by(a, b, pattern, last, order)
+  claim differ_by(b, a, pattern, last, order)
+
+  prove every at in 0..8 * a.size {
+    bit_at(a, at, order) == bit_at(b, at, order) ^ coefficient(pattern, last - at)
+  } by {
+    flipped_bit(a, b, pattern, last, at, order)
+  }
+
+  unfold differ_by(b, a, pattern, last, order)
+}
+
 pub proof fn flipping_twice_restores(
   a: [u8],
   b: [u8],
@@ -149,12 +162,20 @@ pub proof fn flipping_twice_restores(
     flipped_bit(b, c, pattern, last, at, order)
   }
 
-  prove every i in 0..a.size { a[i] == c[i] } by {
-    power = (a[i] ^ c[i]).trailing_zeros()
-    bytes_differ_in_a_bit(a[i], c[i])
+  same_bits_are_same_bytes(a, c, a.size, order)
+}
+
+pub proof fn same_bits_are_same_bytes(a: [u8], b: [u8], size: Int, order: BitOrder) {
+  require 0 <= size <= a.size, size <= b.size
+  require every at in 0..8 * size { bit_at(a, at, order) == bit_at(b, at, order) }
+  claim a[..size] == b[..size]
+
+  prove every i in 0..size { a[i] == b[i] } by {
+    power = (a[i] ^ b[i]).trailing_zeros()
+    bytes_differ_in_a_bit(a[i], b[i])
     at = 8 * i + if order is :high_first { 7 - power } else { power }
     prove bit_at(a, at, order) == coefficient(a[i], power)
-    prove bit_at(c, at, order) == coefficient(c[i], power)
+    prove bit_at(b, at, order) == coefficient(b[i], power)
   }
 }
 
