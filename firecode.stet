@@ -126,6 +126,7 @@ pub fn Code.seal(self, edit frame: [u8]) fails FrameError {
     @is_sealed(frame) and @differ_only_in_check_bits(old frame, frame)
   }
 
+  claim if succeeds { frame[..@data_bytes()] == (old frame)[..@data_bytes()] }
   claim never panics
   claim never allocates
   claim terminates
@@ -154,6 +155,7 @@ pub fn Code.seal(self, edit frame: [u8]) fails FrameError {
     flip_adds_to_remainders(self, halfway, frame, multiple, @ring.bits)
     flip_stays_in_check_bits(self, old frame, old frame, halfway, found.ring ^ multiple, 0)
     flip_stays_in_check_bits(self, old frame, halfway, frame, multiple, @ring.bits)
+    data_bytes_are_kept(self, old frame, frame)
   }
 }
 
@@ -296,11 +298,7 @@ spec fn Code.remainder_by(self, frame: [u8], m: u64) -> u64 {
 
 // Whether two frames have the same data, and the same spare bits.
 pub spec fn Code.differ_only_in_check_bits(self, a: [u8], b: [u8]) -> Bool {
-  opaque
-
-  a.size == b.size and every at in 0..8 * a.size {
-    @data_bits() <= at < @frame_bits() or wire.bit_at(a, at, @order) == wire.bit_at(b, at, @order)
-  }
+  wire.differ_only_in(a, b, @data_bits(), @frame_bits(), @order)
 }
 
 // Whether a burst is short enough to mend, and all of its bits are in the frame.

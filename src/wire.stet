@@ -1,7 +1,7 @@
 // Reads and flips a frame's bits by their position on the wire. In a number, the bit that was sent
 // last is the lowest.
 
-part proofs/bits, proofs/registers
+part proofs/bits, proofs/registers, proofs/damage
 
 import ./algebra { reduced, shifted, times_x }
 
@@ -21,6 +21,15 @@ pub spec fn bit_at(frame: [u8], at: Int, order: BitOrder) -> u64 {
 
 spec fn bit_of_byte(byte: u8, at: Int, order: BitOrder) -> u64 {
   coefficient(byte, if order is :high_first { 7 - at } else { at })
+}
+
+// Whether two frames are the same outside the bits in `from..to`.
+pub spec fn differ_only_in(a: [u8], b: [u8], from: Int, to: Int, order: BitOrder) -> Bool {
+  opaque
+
+  a.size == b.size and every at in 0..8 * a.size {
+    from <= at < to or bit_at(a, at, order) == bit_at(b, at, order)
+  }
 }
 
 pub spec fn coefficient(polynomial: u64, power: Int) -> u64 {

@@ -100,7 +100,7 @@ proof fn flip_stays_in_check_bits(
 
   claim code.differ_only_in_check_bits(first, b)
 
-  unfold code.differ_only_in_check_bits(first, a)
+  unfold wire.differ_only_in(first, a, code.data_bits(), code.frame_bits(), code.order)
   prove every at in 0..8 * a.size {
     code.data_bits() <= at < code.frame_bits()
       or wire.bit_at(a, at, code.order) == wire.bit_at(b, at, code.order)
@@ -108,5 +108,13 @@ proof fn flip_stays_in_check_bits(
     wire.flipped_bit(a, b, pattern, last, at, code.order)
   }
 
-  unfold code.differ_only_in_check_bits(first, b)
+  unfold wire.differ_only_in(first, b, code.data_bits(), code.frame_bits(), code.order)
+}
+
+proof fn data_bytes_are_kept(code: Code, a: [u8], b: [u8]) {
+  require a.size == code.frame_bytes(), b.size == a.size, code.differ_only_in_check_bits(a, b)
+  claim a[..code.data_bytes()] == b[..code.data_bytes()]
+
+  unfold wire.differ_only_in(a, b, code.data_bits(), code.frame_bits(), code.order)
+  wire.same_bits_are_same_bytes(a, b, code.data_bytes(), code.order)
 }
