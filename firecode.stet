@@ -6,6 +6,9 @@
 
 pub module
 
+must only panic explicitly
+must terminate
+
 part src/proofs/scanning, src/proofs/sealing, src/proofs/locating, src/proofs/mending
 
 import ./src/algebra { is_reduced, reduced, shifted, times }
@@ -69,24 +72,19 @@ pub fn Code.new(
   polynomials: Polynomials? = none,
   order: BitOrder = :high_first,
 ) -> Code fails SetupError {
-  claim succeeds == match polynomials {
-    some(given) => design.is_fire_code(frame_bits, burst_bits, given)
-    none => design.can_choose(frame_bits, burst_bits)
-  }
+  spec wanted = polynomials else design.choice(frame_bits, burst_bits)
+
+  claim succeeds == (wanted is some(pair) and design.is_fire_code(frame_bits, burst_bits, pair))
 
   // The code is the one that was asked for.
   claim if succeeds {
-    result.frame_bits() == frame_bits
-      and result.burst_bits() == burst_bits
-      and result.order == order
+    result.frame_bits() == frame_bits and result.burst_bits() == burst_bits
   }
 
-  claim if succeeds {
-    match polynomials {
-      some(given) => result.polynomials() == given
-      none => design.is_chosen(frame_bits, burst_bits, result.polynomials())
-    }
-  }
+  claim if succeeds { wanted == result.polynomials() and result.order == order }
+
+  claim never panics
+  claim terminates
 
   checked = match polynomials {
     some(given) => design.check(frame_bits, burst_bits, given)
@@ -190,7 +188,7 @@ pub fn Code.mend(self, edit frame: [u8], edit tally: Tally) -> Burst? fails Fram
   }
 
   claim never allocates
-  claim never panics except [counts.count_clean, counts.count_rejected, counts.count_burst]
+  claim never panics except [counts.add_counts]
   claim terminates
 
   prove every sent: List<u8> {

@@ -114,12 +114,14 @@ pub spec fn is_fire_code(frame_bits: Int, burst_bits: Int, polynomials: Polynomi
 // Takes the shortest ring, and the lowest primitive polynomial that's enough for the frame.
 // A sender and a receiver choose separately, so changing this would change the wire format.
 pub fn choose(frame_bits: Int, burst_bits: Int) -> Design {
-  claim succeeds == can_choose(frame_bits, burst_bits)
+  claim succeeds
+    == (choice(frame_bits, burst_bits) is some(chosen)
+      and is_fire_code(frame_bits, burst_bits, chosen))
   claim if succeeds {
     result.frame_bits == frame_bits and result.burst_bits == burst_bits
   }
 
-  claim if succeeds { is_chosen(frame_bits, burst_bits, result.polynomials()) }
+  claim if succeeds { choice(frame_bits, burst_bits) == result.polynomials() }
 
   if not 1 <= burst_bits <= max_burst_bits { fail SetupError.burst_out_of_range }
   ring_bits = 2 * burst_bits - 1
@@ -160,17 +162,11 @@ pub spec fn least_degree(frame_bits: Int, ring_bits: RingBits, from: Int) -> Int
   }
 }
 
-pub spec fn can_choose(frame_bits: Int, burst_bits: Int) -> Bool {
-  1 <= burst_bits <= 32
-    and least_degree(frame_bits, 2 * burst_bits - 1, burst_bits) is some(degree)
-    and 2 * burst_bits - 1 + degree < frame_bits
-}
-
-pub spec fn is_chosen(frame_bits: Int, burst_bits: Int, polynomials: Polynomials) -> Bool {
-  1 <= burst_bits <= 32
-    and polynomials.ring_bits == 2 * burst_bits - 1
-    and least_degree(frame_bits, 2 * burst_bits - 1, burst_bits) is some(degree)
-    and polynomials.field == gf2.lowest_primitive(degree)
+pub spec fn choice(frame_bits: Int, burst_bits: Int) -> Polynomials? {
+  if not 1 <= burst_bits <= 32 { return none }
+  ring_bits = 2 * burst_bits - 1
+  degree = least_degree(frame_bits, ring_bits, burst_bits) else return none
+  Polynomials { ring_bits, field: gf2.lowest_primitive(degree) }
 }
 
 // Both remainders repeat after the least common multiple of their periods.

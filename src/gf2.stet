@@ -164,14 +164,14 @@ pub fn period(modulus: Modulus) -> Size? {
 // Returns the lowest polynomial of a degree whose period is the longest possible.
 pub fn lowest_primitive(of_degree: Int) -> Modulus {
   require 1 <= of_degree <= max_degree
-  claim degree(result) == of_degree and period(result) == (1 << of_degree) - 1
-  claim every lower in (1 << of_degree) + 1..Int(result) by 2 {
-    period(u64(lower)) != (1 << of_degree) - 1
-  }
+  claim degree(result) == of_degree
 
-  for candidate in (1 << of_degree) + 1..2 << of_degree by 2 {
-    if period(u64(candidate)) == (1 << of_degree) - 1 { return u64(candidate) }
-  }
-
-  panic("every degree has a primitive polynomial")
+  lowest_primitives[of_degree - 1]
 }
+
+// These are part of the wire format, so they can never change.
+const lowest_primitives: [Modulus; max_degree] = [
+  0x3, 0x7, 0xb, 0x13, 0x25, 0x43, 0x83, 0x11d, 0x211, 0x409, 0x805, 0x1053, 0x201b, 0x402b,
+  0x8003, 0x1002d, 0x20009, 0x40027, 0x80027, 0x100009, 0x200005, 0x400003, 0x800021, 0x100001b,
+  0x2000009, 0x4000047, 0x8000027, 0x10000009, 0x20000005, 0x40000053, 0x80000009, 0x1000000af,
+]

@@ -111,3 +111,10 @@ test "the lowest primitive polynomial of each degree" {
   ]
   for index, polynomial in expected { expect lowest_primitive(index + 1) == polynomial }
 }
+
+test "a search for each degree's lowest primitive polynomial finds the one that's listed" {
+  of_degree = each(1..=max_degree)
+  var candidate = u64(1) << of_degree
+  while period(candidate) != (1 << of_degree) - 1 { candidate += 1 }
+  expect candidate == lowest_primitive(of_degree)
+}

@@ -13,10 +13,29 @@ pub fn Tally.new() -> Tally { Tally {} }
 // How many of the mended bursts had this length.
 pub fn Tally.bursts(self, length: BurstBits) -> Int { @by_length[length - 1] }
 
-pub fn Tally.mended(self) -> Int { @by_length.sum() }
-pub fn Tally.frames(self) -> Int { @clean + @mended() + @rejected }
+pub fn Tally.mended(self) -> Int {
+  claim result == @by_length.sum()
+
+  var total = 0
+  for count in @by_length { total = add_counts(total, count) }
+  total
+}
+
+pub fn Tally.frames(self) -> Int {
+  claim result == @clean + @by_length.sum() + @rejected
+
+  add_counts(add_counts(@clean, @mended()), @rejected)
+}
+
+// This is the package's only panic.
+pub fn add_counts(a: Int, b: Int) -> Int {
+  a.checked_add(b) else panic("no wire carries 2^63 frames")
+}
 
 // These aren't methods, so that they stay inside the package when Tally is passed out of it.
-pub fn count_clean(edit tally: Tally) { tally.clean += 1 }
-pub fn count_rejected(edit tally: Tally) { tally.rejected += 1 }
-pub fn count_burst(edit tally: Tally, length: BurstBits) { tally.by_length[length - 1] += 1 }
+pub fn count_clean(edit tally: Tally) { tally.clean = add_counts(tally.clean, 1) }
+pub fn count_rejected(edit tally: Tally) { tally.rejected = add_counts(tally.rejected, 1) }
+
+pub fn count_burst(edit tally: Tally, length: BurstBits) {
+  tally.by_length[length - 1] = add_counts(tally.by_length[length - 1], 1)
+}
