@@ -81,14 +81,16 @@ pub fn divide(dividend: u32, divisor: u32, modulus: Modulus) -> u64? {
   var other_rest: u64 = modulus, other_quotient = u64(0)
   proof algebra.factors_swap(1, dividend, divisor, modulus)
   proof algebra.times_modulus(top, modulus)
-  while rest > 1 {
-    invariant other_rest > 1
+
+  // Each pass lowers the degree of one rest, and the two add up to 63 at most.
+  for _pass in 0..64 {
+    invariant other_rest > 1, degree(rest) + degree(other_rest) < 64 - _pass
     invariant times(bottom, quotient, modulus) == times(top, rest, modulus)
     invariant times(bottom, other_quotient, modulus) == times(top, other_rest, modulus)
     invariant degree(quotient) + degree(other_rest) < 64, degree(other_quotient) + degree(rest) < 64
     invariant if share_no_factor(divisor, modulus) { share_no_factor(rest, other_rest) }
-    decreases rest + other_rest
 
+    if rest <= 1 { break }
     if rest < other_rest {
       swap(edit rest, edit other_rest)
       swap(edit quotient, edit other_quotient)

@@ -30,7 +30,7 @@ proof fn top_term_is_set(a: u64, at: Int) {
 }
 
 proof fn top_term_cancels(a: u64, b: u64) {
-  claim if a != 0 and degree(a) == degree(b) { a ^ b < a and degree(a ^ b) < degree(a) } by bits
+  claim if a != 0 and degree(a) == degree(b) { degree(a ^ b) < degree(a) } by bits
 }
 
 proof fn shift_adds_to_degree(polynomial: u64, shift: Int) {
@@ -102,7 +102,7 @@ proof fn subtract_multiple(a: u64, p: u64, q: u64, shift: Int, m: u64) {
   claim q << shift == q <<% shift
   claim times(a, difference, m) == times(a, p, m) ^ shifted(times(a, q, m), shift, m)
   claim degree(difference) <= max(degree(p), degree(q) + shift)
-  claim if q != 0 and degree(p) == degree(q) + shift { difference < p }
+  claim if q != 0 and degree(p) == degree(q) + shift { degree(difference) < degree(p) }
 
   shift_adds_to_degree(q, shift)
   top_term_cancels(p, q <<% shift)
