@@ -83,6 +83,11 @@ pub fn Code.new(
 
   claim if succeeds { wanted == result.polynomials() and result.order == order }
 
+  claim if succeeds and wanted is some(pair) {
+    data_bits = frame_bits - pair.ring_bits - gf2.degree(pair.field)
+    result.data_bits() == data_bits and result.data_bytes() == data_bits / 8
+  }
+
   claim never panics
   claim terminates
 
