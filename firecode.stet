@@ -143,7 +143,6 @@ pub fn Code.seal(self, edit frame: [u8]) fails FrameError {
   multiple = u64(@ring_divider.times(found.residue ^ added))
   proof {
     prove added == residue_of(reduced(found.ring, @field.modulus), @field.modulus)
-    sum_widens(found.residue, added)
     remainder = @remainder_by(frame, @field.modulus)
     multiple_clears_the_field(self, found.ring, remainder, found.residue ^ added, multiple)
     multiple_clears_the_ring(self, found.ring, multiple)
@@ -216,7 +215,6 @@ pub fn Code.mend(self, edit frame: [u8], edit tally: Tally) -> Burst? fails Fram
       counts.count_burst(edit tally, burst.length)
       proof {
         wire.flipping_is_symmetric(old frame, frame, burst.pattern, burst.last(), @order)
-        burst_explains_its_damage(self, frame, burst, old frame)
         prove every sent: List<u8> {
           if @differ_by(sent, old frame, burst) { frame == sent }
         } by {

@@ -31,9 +31,6 @@ pub fn Multiplier.new(factor: u32, modulus: Modulus) -> Multiplier {
     spec row_weight = shifted(first, 4 * digit, modulus)
 
     invariant weight == row_weight
-    invariant every at in 0..digit {
-      holds_products(rows[at], 16, shifted(first, 4 * at, modulus), modulus)
-    }
 
     var row = [u32(0); 16]
     for place in 0..4 {
@@ -84,7 +81,6 @@ pub fn Field.new(modulus: Modulus) -> Field {
   claim result.modulus == modulus
 
   proof algebra.already_reduced(shifted(1, 64, modulus), modulus)
-  proof algebra.already_reduced(shifted(1, 96, modulus), modulus)
   Field {
     modulus,
     low_half: Multiplier.new(gf2.power_of_x(64, modulus), modulus),
@@ -132,7 +128,6 @@ pub fn Field.divider(self, divisor: u32) -> Multiplier {
   claim result.modulus == @modulus and times(divisor, result.factor, @modulus) == 1
 
   inverse = gf2.remainder(@quotient(1, divisor), @modulus)
-  proof algebra.already_reduced(divisor, @modulus)
   proof algebra.already_reduced(inverse, @modulus)
   Multiplier.new(inverse, @modulus)
 }
@@ -146,7 +141,6 @@ fn Field.quotient(self, dividend: u32, divisor: u32) -> u64 {
   quotient = gf2.divide(dividend, divisor, @modulus) else never
   proof {
     algebra.already_reduced(dividend, @modulus)
-    algebra.already_reduced(divisor, @modulus)
     algebra.times_commutes(divisor, quotient, @modulus)
   }
 

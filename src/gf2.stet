@@ -20,15 +20,15 @@ pub fn remainder(dividend: u64, modulus: Modulus) -> u32 {
 
   var rest = dividend
   for shift in reverse 0..64 - degree(modulus) {
-    invariant degree(rest) < shift + degree(modulus)
-    invariant reduced(rest, modulus) == reduced(dividend, modulus)
+    // Each pass clears one term, and keeps the remainder.
+    invariant degree(rest) < shift + degree(modulus),
+      reduced(rest, modulus) == reduced(dividend, modulus)
 
     proof subtract_modulus(rest, shift, modulus)
     if (rest >> (shift + degree(modulus))) & 1 == 1 { rest ^= modulus << shift }
   }
 
   proof algebra.already_reduced(rest, modulus)
-  proof remainder_fits(rest, modulus)
   u32(rest)
 }
 
@@ -37,6 +37,7 @@ pub fn multiply(a: u32, b: u32, modulus: Modulus) -> u32 {
 
   var product = u64(0)
   for shift in 0..32 {
+    // So far, this is `a` times the low terms of `b`.
     invariant reduced(product, modulus) == times(reduced(a, modulus), low_terms(b, shift), modulus)
 
     proof add_partial_product(product, a, b, shift, modulus)
@@ -52,8 +53,8 @@ pub fn power_of_x(exponent: Size, modulus: Modulus) -> u32 {
   claim result == shifted(1, exponent, modulus)
 
   var power = u32(1)
-  prove exponent >> u64(exponent).bit_width() == 0 by bits
   for bit in reverse 0..u64(exponent).bit_width() {
+    // The exponent's bits are taken from the top.
     invariant power == shifted(1, exponent >> bit, modulus)
 
     prove exponent >> bit == 2 * (exponent >> (bit + 1)) + ((exponent >> bit) & 1) by bits
@@ -98,7 +99,6 @@ pub fn divide(dividend: u32, divisor: u32, modulus: Modulus) -> u64? {
 
     shift = degree(rest) - degree(other_rest)
     proof {
-      degree_grows(other_rest, rest)
       subtract_multiple(top, rest, other_rest, shift, modulus)
       subtract_multiple(bottom, quotient, other_quotient, shift, modulus)
       algebra.subtracting_adds_no_factor(rest, other_rest, shift)
@@ -116,8 +116,8 @@ pub fn divide(dividend: u32, divisor: u32, modulus: Modulus) -> u64? {
 pub fn is_irreducible(modulus: Modulus) -> Bool {
   claim if result { algebra.has_no_factor(modulus) }
 
-  proof algebra.no_factor_is_constant(modulus)
   for factor_degree in 1..degree(modulus) / 2 + 1 {
+    // Each round rules out the factors of one more degree.
     invariant algebra.has_no_factor_below(factor_degree, modulus)
 
     _inverse = divide(1, power_of_x(1 << factor_degree, modulus) ^ 0b10, modulus) else return false
@@ -145,17 +145,13 @@ pub fn period(modulus: Modulus) -> Size? {
   var exponent: Size = (1 << degree(modulus)) - 1
   proof algebra.fermat(modulus)
   spec least = algebra.first_return(1, exponent, modulus)
-  prove algebra.is_period(least, modulus)
   proof algebra.returns_at_multiples(exponent, least, modulus)
-  proof primes.multiple_leads_to_goal(least, exponent)
 
   factors = primes.factors(exponent)
   for _at, prime in factors {
-    invariant 1 <= exponent < 1 << max_degree
     invariant primes.leads_to(least, exponent, primes.product_of(factors[_at..]))
 
     proof primes.try_prime(least, exponent, prime, primes.product_of(factors[_at + 1..]))
-    proof algebra.returns_at_multiples(exponent / prime, least, modulus)
     if power_of_x(exponent / prime, modulus) == 1 { exponent /= prime }
   }
 

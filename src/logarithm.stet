@@ -73,15 +73,14 @@ pub simd fn Logarithms.find(self, residue: u32, most: Size) -> Size? {
 
   var rest = residue, skipped = 0
   while skipped <= most {
-    invariant skipped >= 0, is_reduced(rest, @modulus)
-    invariant shifted(rest, @base_exponent * skipped, @modulus) == residue
-    invariant @has_none_below(skipped, residue)
+    // The skipped exponents have been ruled out, and divided out of `rest`.
+    invariant @has_none_below(skipped, residue),
+      shifted(rest, @base_exponent * skipped, @modulus) == residue
 
     matches = @steps_that_match(rest)
     proof first_match_is_least(self, matches, rest, skipped, residue)
     if matches != 0 {
       exponent = skipped + matches.trailing_zeros()
-      proof lower_the_limit(self, exponent, most + 1, residue)
       return if exponent <= most { exponent } else { none }
     }
 
@@ -90,7 +89,6 @@ pub simd fn Logarithms.find(self, residue: u32, most: Size) -> Size? {
     skipped += baby_steps
   }
 
-  proof lower_the_limit(self, skipped, most + 1, residue)
   none
 }
 
@@ -102,7 +100,6 @@ inline fn Logarithms.steps_that_match(self, residue: u32) -> u64 {
   for step in 0..baby_steps {
     invariant @marks_first_match(matches, step, residue)
 
-    proof higher_bit_keeps_lowest(matches, step)
     matches |= if @powers[step] == residue { u64(1) << step } else { 0 }
   }
 

@@ -36,7 +36,6 @@ pub fn Ring.remainder(self, register: u64) -> u64 {
 
   var rest = register, span: Int = @span
   while span >= @bits {
-    invariant reduced(rest, @modulus()) == reduced(register, @modulus())
     invariant span <= 63, is_left_to_fold(rest, span, @bits)
 
     proof fold_keeps_remainder(rest, span, @bits)
@@ -44,7 +43,6 @@ pub fn Ring.remainder(self, register: u64) -> u64 {
     span /= 2
   }
 
-  proof algebra.compare_degrees(rest, @modulus())
   proof algebra.already_reduced(rest, @modulus())
   rest
 }
@@ -80,9 +78,6 @@ pub fn Ring.trap(self, remainder: u64, burst_bits: BurstBits) -> Trapped? {
   var untried = remainder
   proof traps_are_at_ones(self, remainder, burst_bits)
   while untried != 0 {
-    invariant untried & remainder == untried
-    invariant @has_every_trap(untried, remainder, burst_bits)
-
     proof try_lowest_one(self, untried, remainder, burst_bits)
     offset = untried.trailing_zeros()
     register = @rotate_down(remainder, offset)
@@ -91,7 +86,6 @@ pub fn Ring.trap(self, remainder: u64, burst_bits: BurstBits) -> Trapped? {
     untried &= untried - 1
   }
 
-  proof unfold @has_every_trap(0, remainder, burst_bits)
   none
 }
 

@@ -110,7 +110,6 @@ pub fn flip(edit frame: [u8], pattern: u64, last: Size, order: BitOrder) {
   frame[byte] ^= in_memory_order(u8.wrap(pattern <<% shift), order)
   while rest != 0 {
     invariant 0 <= byte <= last / 8, rest == terms_from(pattern, last + 1 - 8 * byte)
-    invariant has_flipped_bytes(old frame, frame, byte, pattern, last, order)
 
     proof next_byte(pattern, last + 1 - 8 * byte)
     byte -= 1

@@ -14,17 +14,13 @@ proof fn load_holds_bits(
   require every k in 0..8 { u8.wrap(loaded >> (8 * k)) == (frame.get(byte + k) else 0) }
   claim holds_bits(word, frame, 8 * byte, count, order)
 
-  shift_lowers_terms(in_wire_order(loaded, order), 64 - count, 0)
   prove every at in 0..count {
     bit_at(frame, 8 * byte + at, order) == coefficient(word, count - 1 - at)
   } by {
     prove u8.wrap(loaded >> (8 * (at / 8))) == (frame.get(byte + at / 8) else 0)
     bit_of_load(loaded, at, order)
     shift_lowers_terms(in_wire_order(loaded, order), 64 - count, count - 1 - at)
-    unfold bit_at(frame, 8 * byte + at, order)
   }
-
-  unfold holds_bits(word, frame, 8 * byte, count, order)
 }
 
 proof fn bit_of_load(loaded: u64, at: Int, order: BitOrder) {
@@ -34,7 +30,6 @@ proof fn bit_of_load(loaded: u64, at: Int, order: BitOrder) {
 
   byte = u8.wrap(loaded >> (8 * (at / 8)))
   prove coefficient(loaded.swap_bytes(), 63 - at) == coefficient(byte, 7 - at % 8) by bits
-  prove coefficient(loaded.reverse_bits(), 63 - at) == coefficient(byte, at % 8) by bits
 }
 
 proof fn shift_lowers_terms(word: u64, shift: Int, power: Int) {
@@ -99,16 +94,10 @@ proof fn flipping_bytes_flips_bits(
   prove every at in 0..8 * a.size {
     bit_at(b, at, order) == bit_at(a, at, order) ^ coefficient(pattern, last - at)
   } by {
-    unfold bit_at(a, at, order)
-    unfold bit_at(b, at, order)
     if from <= at / 8 <= last / 8 {
       bit_of_masked_byte(a[at / 8], pattern, last - 7 - 8 * (at / 8), at % 8, order)
-    } else {
-      prove coefficient(pattern, last - at) == 0
     }
   }
-
-  unfold differ_by(a, b, pattern, last, order)
 }
 
 proof fn bit_of_masked_byte(byte: u8, pattern: u64, power: Int, at: Int, order: BitOrder) {
@@ -136,14 +125,6 @@ proof fn bit_of_sum(a: u8, b: u8, at: Int) {
 pub proof fn flipping_is_symmetric(a: [u8], b: [u8], pattern: u64, last: Int, order: BitOrder) {
   require differ_by(a, b, pattern, last, order)
   claim differ_by(b, a, pattern, last, order)
-
-  prove every at in 0..8 * a.size {
-    bit_at(a, at, order) == bit_at(b, at, order) ^ coefficient(pattern, last - at)
-  } by {
-    flipped_bit(a, b, pattern, last, at, order)
-  }
-
-  unfold differ_by(b, a, pattern, last, order)
 }
 
 pub proof fn flipping_twice_restores(
@@ -156,11 +137,6 @@ pub proof fn flipping_twice_restores(
 ) {
   require differ_by(a, b, pattern, last, order), differ_by(b, c, pattern, last, order)
   claim a == c
-
-  prove every at in 0..8 * a.size { bit_at(a, at, order) == bit_at(c, at, order) } by {
-    flipped_bit(a, b, pattern, last, at, order)
-    flipped_bit(b, c, pattern, last, at, order)
-  }
 
   same_bits_are_same_bytes(a, c, a.size, order)
 }
@@ -175,15 +151,12 @@ pub proof fn same_bits_are_same_bytes(a: [u8], b: [u8], size: Int, order: BitOrd
     bytes_differ_in_a_bit(a[i], b[i])
     at = 8 * i + if order is :high_first { 7 - power } else { power }
     prove bit_at(a, at, order) == coefficient(a[i], power)
-    prove bit_at(b, at, order) == coefficient(b[i], power)
   }
 }
 
 pub proof fn flipped_bit(a: [u8], b: [u8], pattern: u64, last: Int, at: Int, order: BitOrder) {
   require differ_by(a, b, pattern, last, order), 0 <= at < 8 * a.size
   claim bit_at(b, at, order) == bit_at(a, at, order) ^ coefficient(pattern, last - at)
-
-  unfold differ_by(a, b, pattern, last, order)
 }
 
 proof fn bytes_differ_in_a_bit(a: u8, b: u8) {

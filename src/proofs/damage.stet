@@ -40,14 +40,11 @@ pub proof fn damage_is_a_pattern(a: [u8], b: [u8], from: Int, to: Int, order: Bi
   if from == to { same_bits_are_same_bytes(a, b, a.size, order) }
   bit_of_damage(a, b, from, to, to - 1, order)
   prove coefficient(pattern, 0) == pattern & 1 by bits
-  prove if pattern.bit_width() <= 32 { pattern < 1 << 32 } by bits
   prove every at in 0..8 * a.size {
     bit_at(b, at, order) == bit_at(a, at, order) ^ coefficient(pattern, to - 1 - at)
   } by {
     bit_of_damage(a, b, from, to, at, order)
   }
-
-  unfold differ_by(a, b, pattern, to - 1, order)
 }
 
 proof fn bit_of_damage(a: [u8], b: [u8], from: Int, to: Int, at: Int, order: BitOrder) {
@@ -60,7 +57,6 @@ proof fn bit_of_damage(a: [u8], b: [u8], from: Int, to: Int, at: Int, order: Bit
   claim coefficient(pattern, to - 1 - at)
     == if from <= at < to { bit_at(a, at, order) ^ bit_at(b, at, order) } else { 0 }
 
-  unfold damage(a, b, from, to, order)
   if from < to {
     bit_of_damage(a, b, from, to - 1, at, order)
     lowest = bit_at(a, to - 1, order) ^ bit_at(b, to - 1, order)

@@ -6,17 +6,7 @@ proof fn move_factor(numbers: [Int], factor: Int, rest: Int) {
   claim product_of(numbers + [factor]) == product_of(numbers) * factor
   claim product_of(numbers + [factor]) * rest == product_of(numbers) * (factor * rest)
 
-  if numbers.size > 0 {
-    move_factor(numbers[1..], factor, rest)
-    prove (numbers + [factor])[1..] == numbers[1..] + [factor]
-  }
-}
-
-proof fn divides_multiples(divisor: Int, n: Int, factor: Int) {
-  require divisor >= 1, n >= 0, factor >= 0, n % divisor == 0
-  claim (n * factor) % divisor == 0
-
-  division_is_unique(n * factor, divisor, (n / divisor) * factor, 0)
+  if numbers.size > 0 { move_factor(numbers[1..], factor, rest) }
 }
 
 proof fn try_divisor(candidate: Int, n: Int) {
@@ -26,30 +16,14 @@ proof fn try_divisor(candidate: Int, n: Int) {
   } else {
     has_no_divisor_below(candidate + 1, n)
   }
-
-  unfold has_no_divisor_below(candidate, n)
-  if n % candidate == 0 {
-    prove every d in 2..candidate { candidate % d != 0 } by {
-      divides_multiples(d, candidate, n / candidate)
-      prove n % d == 0
-    }
-
-    prove every d in 2..candidate { (n / candidate) % d != 0 } by {
-      divides_multiples(d, n / candidate, candidate)
-      prove n % d == 0
-    }
-  }
 }
 
 proof fn low_divisors_are_enough(limit: Int, n: Int) {
   require limit >= 2, 1 <= n < limit * limit, has_no_divisor_below(limit, n)
   claim has_no_divisor_below(n, n)
 
-  unfold has_no_divisor_below(limit, n)
   prove every d in 2..n { n % d != 0 } by {
     other = n / d
-    prove d >= limit and other >= 2
-    product_grows(limit, limit, d, other)
     division_is_unique(n, other, d, 0)
   }
 }
@@ -63,10 +37,7 @@ proof fn prime_divides_a_factor(prime: Int, a: Int, b: Int, quotient: Int) {
   if a >= prime {
     prime_divides_a_factor(prime, a % prime, b, quotient - (a / prime) * b)
   } else if a >= 2 {
-    prove prime % a != 0 by { unfold has_no_divisor_below(prime, prime) }
     prime_divides_a_factor(prime, prime % a, b, b - (prime / a) * quotient)
-  } else if a == 1 {
-    division_is_unique(b, prime, quotient, 0)
   }
 }
 
@@ -84,20 +55,9 @@ pub spec fn leads_to(goal: Int, n: Int, untried: Int) -> Bool {
     and n % untried == 0
 }
 
-pub proof fn multiple_leads_to_goal(goal: Int, n: Int) {
-  require 1 <= goal <= n, n % goal == 0
-  claim leads_to(goal, n, n)
-
-  division_is_unique(n, n / goal, goal, 0)
-  unfold leads_to(goal, n, n)
-}
-
 pub proof fn goal_is_reached(goal: Int, n: Int) {
   require leads_to(goal, n, 1)
   claim n == goal
-
-  unfold leads_to(goal, n, 1)
-  prove n / goal == 1
 }
 
 // A prime can be divided out just when that leaves a multiple of the goal.
@@ -105,7 +65,6 @@ pub proof fn try_prime(goal: Int, n: Int, prime: Int, others: Int) {
   require goal >= 1, is_prime(prime), leads_to(goal, n, prime * others)
   claim leads_to(goal, if (n / prime) % goal == 0 { n / prime } else { n }, others)
 
-  unfold leads_to(goal, n, prime * others)
   excess = n / goal
   prove others >= 1 and excess >= 1
   (spare, tried) = ((prime * others) / excess, n / (prime * others))
@@ -114,32 +73,13 @@ pub proof fn try_prime(goal: Int, n: Int, prime: Int, others: Int) {
   if (n / prime) % goal == 0 {
     smaller = (n / prime) / goal
     prove n / prime == goal * smaller
-    cancel(goal, excess, prime * smaller)
     cancel(prime, others, smaller * spare)
-    leads_by(goal, n / prime, others, smaller, spare, tried)
   } else {
-    if excess % prime == 0 {
-      division_is_unique(n, prime, goal * (excess / prime), 0)
-      division_is_unique(n / prime, goal, excess / prime, 0)
-    }
+    if excess % prime == 0 { division_is_unique(n, prime, goal * (excess / prime), 0) }
 
     prime_divides_a_factor(prime, excess, spare, others)
     cancel(prime, others, excess * (spare / prime))
-    leads_by(goal, n, others, excess, spare / prime, prime * tried)
   }
-}
-
-proof fn leads_by(goal: Int, n: Int, untried: Int, excess: Int, spare: Int, tried: Int) {
-  require goal >= 1, n >= 1, untried >= 1
-  require n == goal * excess, untried == excess * spare, n == untried * tried
-  claim leads_to(goal, n, untried)
-
-  prove excess >= 1
-
-  division_is_unique(n, goal, excess, 0)
-  division_is_unique(untried, excess, spare, 0)
-  division_is_unique(n, untried, tried, 0)
-  unfold leads_to(goal, n, untried)
 }
 
 proof fn cancel(factor: Int, a: Int, b: Int) {

@@ -21,7 +21,6 @@ proof fn degree_of_quotient(p: u64, f: u64) {
   require f >= 2
   claim quotient(p, f).bit_width() == max(0, p.bit_width() - f.bit_width() + 1)
 
-  unfold quotient(p, f)
   if p != 0 {
     degree_of_quotient(p >> 1, f)
     append_bit(quotient(p >> 1, f), carry(reduced(p >> 1, f), f))
@@ -59,7 +58,6 @@ proof fn long_division(a: u64, p: u64, f: u64, m: u64) {
   require f >= 2
   claim times(a, p, m) == times(times(a, f, m), quotient(p, f), m) ^ times(a, reduced(p, f), m)
 
-  unfold quotient(p, f)
   if p != 0 {
     (multiple, high, rest) = (times(a, f, m), quotient(p >> 1, f), reduced(p >> 1, f))
     subtracted = if carry(rest, f) == 1 { multiple } else { 0 }
@@ -72,9 +70,7 @@ proof fn long_division(a: u64, p: u64, f: u64, m: u64) {
 
     prove times(multiple, quotient(p, f), m) == left ^ subtracted by {
       degree_of_quotient(p >> 1, f)
-      compare_degrees(p, f)
       append_bit(high, carry(rest, f))
-      horner(multiple, quotient(p, f), m)
     }
 
     prove times(a, reduced(p, f), m) == right ^ subtracted ^ times_low_bit(a, p) by {
@@ -95,10 +91,8 @@ proof fn times_step(a: u64, r: u64, f: u64, m: u64) {
     == times_x(times(a, r, m), m) ^ (if carry(r, f) == 1 { times(a, f, m) } else { 0 })
 
   step_as_sum(r, f)
-  compare_degrees(r, f)
   times_sum(a, r <<% 1, if carry(r, f) == 1 { f } else { 0 }, m)
   times_shifted_word(a, r, 1, m)
-  shift_once_more(times(a, r, m), 0, m)
 }
 
 pub proof fn product_is_not_zero(a: u64, b: u64, m: u64) {
@@ -138,8 +132,6 @@ pub proof fn shift_cancels(a: u64, b: u64, n: Int, m: u64) {
 
   if n > 0 {
     shift_cancels(a, b, n - 1, m)
-    shift_once_more(a, n - 1, m)
-    shift_once_more(b, n - 1, m)
     step_is_undone(shifted(a, n - 1, m), m)
     step_is_undone(shifted(b, n - 1, m), m)
   }
@@ -165,9 +157,6 @@ pub proof fn remainder_shares_no_factor(a: u64, m: u64) {
   prove every f: u64 {
     if f >= 2 { reduced(a, f) != 0 or reduced(m, f) != 0 }
   } by {
-    compare_degrees(a, m)
-    compare_degrees(a, f)
-    compare_degrees(f, m)
     if is_reduced(a, f) { already_reduced(a, f) } else { unfold has_no_factor(m) }
   }
 }
@@ -183,10 +172,6 @@ pub proof fn subtracting_adds_no_factor(p: u64, q: u64, n: Int) {
     times_sum(1, p, q <<% n, f)
     times_shifted_word(1, q, n, f)
   }
-
-  unfold share_no_factor(p, q)
-  unfold share_no_factor(q, p)
-  unfold share_no_factor(p ^ (q <<% n), q)
 }
 
 pub proof fn zero_shares_every_factor(f: u64) {
@@ -194,5 +179,4 @@ pub proof fn zero_shares_every_factor(f: u64) {
   claim not share_no_factor(0, f)
 
   times_modulus(1, f)
-  prove reduced(0, f) == 0 and reduced(f, f) == 0
 }

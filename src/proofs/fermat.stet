@@ -10,7 +10,6 @@ pub proof fn fermat(m: u64) {
   claim shifted(1, (1 << (m.bit_width() - 1)) - 1, m) == 1
 
   last = last_remainder(m)
-  remainders_end_at_last(last, m)
   shuffled_product_is_unchanged(last, m)
   shuffled_product_is_shifted(last, m)
   times_power(factorial(last, m), Int(last), m)
@@ -62,11 +61,8 @@ proof fn raising_the_limit(n: u64, most: u64, m: u64) {
   remainders_end_at_last(n, m)
   step_is_undone(n, m)
   step_is_undone(most, m)
-  step_is_undone(0, m)
-  unfold shuffled_product(n, most, m)
   if n > 0 { raising_the_limit(n - 1, most, m) }
   if most > 0 {
-    unfold shuffled_product(n, most - 1, m)
     if n > 0 {
       factors_swap(shuffled_product(n - 1, most - 1, m), most, times_x(n, m), m)
     }
@@ -77,11 +73,8 @@ proof fn shuffled_product_is_unchanged(most: u64, m: u64) {
   require m >= 2, m & 1 == 1, most <= last_remainder(m)
   claim shuffled_product(last_remainder(m), most, m) == factorial(most, m)
 
-  remainders_end_at_last(most, m)
   step_is_undone(most, m)
-  remainders_end_at_last(over_x(most, m), m)
   raising_the_limit(last_remainder(m), most, m)
-  unfold factorial(most, m)
   if most > 0 { shuffled_product_is_unchanged(most - 1, m) }
 }
 

@@ -10,16 +10,6 @@ pub spec fn has_no_factor_below(degree: Int, m: u64) -> Bool {
   }
 }
 
-pub proof fn no_factor_is_constant(m: u64) {
-  claim has_no_factor_below(1, m)
-
-  prove every f: u64 {
-    if f >= 2 { f.bit_width() > 1 }
-  } by {
-    compare_degrees(0, f)
-  }
-}
-
 // A factor of the least degree is irreducible, so by Fermat it divides x^(2^degree) + x. Then that
 // could have no inverse.
 pub proof fn round_rules_out_degree(degree: Int, inverse: u64, m: u64) {
@@ -38,9 +28,6 @@ pub proof fn round_rules_out_degree(degree: Int, inverse: u64, m: u64) {
     long_division(1, power ^ 0b10, m, f)
     factor_divides_products(reduced(power ^ 0b10, m), inverse, f, m)
   }
-
-  unfold has_no_factor_below(degree, m)
-  unfold has_no_factor_below(degree + 1, m)
 }
 
 // The quotient by a high factor would be a low one.
@@ -53,12 +40,9 @@ pub proof fn low_factors_are_enough(degree: Int, m: u64) {
   } by {
     other = quotient(m, f)
     degree_of_quotient(m, f)
-    compare_degrees(f, m)
-    compare_degrees(0, other)
     long_division(1, m, f, other)
     times_modulus(reduced(f, other), other)
     prove reduced(m, other) == 0
-    unfold has_no_factor_below(degree, m)
   }
 }
 
@@ -70,9 +54,6 @@ proof fn least_factor_is_irreducible(f: u64, degree: Int, m: u64) {
     if g >= 2 and is_reduced(g, f) { reduced(f, g) != 0 }
   } by {
     long_division(1, m, f, g)
-    compare_degrees(g, f)
-    prove reduced(m, g) == 0
-    unfold has_no_factor_below(degree, m)
   }
 }
 
@@ -80,8 +61,6 @@ proof fn x_comes_back(f: u64, degree: Int) {
   require f >= 2, has_no_factor(f), 1 <= degree < 62, f.bit_width() == degree + 1
   claim shifted(1, 1 << degree, f) == reduced(0b10, f)
 
-  horner(1, 0b10, f)
-  shift_once_more(1, (1 << degree) - 1, f)
   if f & 1 == 1 {
     fermat(f)
   } else {
@@ -89,8 +68,7 @@ proof fn x_comes_back(f: u64, degree: Int) {
     horner(1, f, 0b10)
     x_divides_its_multiples(reduced(f >> 1, 0b10), f)
     prove reduced(f, 0b10) == 0
-    prove f == 0b10 by { unfold has_no_factor(f) }
-    x_divides_its_multiples(shifted(1, (1 << degree) - 1, f), f)
+    prove f == 0b10
   }
 }
 

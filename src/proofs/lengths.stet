@@ -17,7 +17,6 @@ proof fn fitting_frame_never_repeats(
   } by {
     algebra.returns_at_multiples(ring_bits * turns, period, field)
     common_multiple_is_long(ring_bits, turns, period, ring_bits * turns / period)
-    mul_monotonic(period / period.gcd(ring_bits), turns, ring_bits)
   }
 }
 
@@ -32,18 +31,11 @@ proof fn common_multiple_is_long(ring_bits: RingBits, turns: Int, period: Size, 
   } else {
     // The quotient divides both lengths, so it's at most their greatest common divisor.
     prove period == quotient * turns and 1 <= quotient <= period
-    prove ring_bits == quotient * periods
     division_is_unique(ring_bits, quotient, periods, 0)
-    division_is_unique(period, quotient, turns, 0)
-    prove period.gcd(ring_bits) % quotient == 0
-    mul_monotonic(quotient, period.gcd(ring_bits), turns)
-    quotient_bound(period, period.gcd(ring_bits), turns + 1)
   }
 }
 
 pub proof fn field_has_not_repeated(checked: Design, turns: Int) {
   require turns >= 1, checked.ring_bits * turns < checked.frame_bits
   claim algebra.shifted(1, checked.ring_bits * turns, checked.field) != 1
-
-  unfold turns_differ(checked.frame_bits, checked.ring_bits, checked.field)
 }

@@ -32,8 +32,6 @@ proof fn pattern_is_a_remainder(code: Code, pattern: u32) {
     and reduced(pattern, code.ring.modulus()) == pattern
   claim is_reduced(pattern, code.field.modulus) and reduced(pattern, code.field.modulus) == pattern
 
-  algebra.compare_degrees(pattern, code.ring.modulus())
-  algebra.compare_degrees(pattern, code.field.modulus)
   algebra.already_reduced(pattern, code.ring.modulus())
   algebra.already_reduced(pattern, code.field.modulus)
 }
@@ -46,7 +44,6 @@ proof fn field_sees_every_pattern(code: Code, pattern: u32, power: Int) {
   claim reduced(pattern, m) == pattern and residue_of(shifted(pattern, power, m), m) != 0
 
   pattern_is_a_remainder(code, pattern)
-  algebra.shifts_add(pattern, power, 64, m)
   algebra.shift_cancels(pattern, 0, power + 64, m)
 }
 
@@ -58,7 +55,6 @@ proof fn ring_ignores_turns(code: Code, trapped: Trapped, turns: Int) {
   claim shifted(trapped.pattern, turns * code.ring.bits + trapped.offset, m)
     == shifted(trapped.pattern, trapped.offset, m)
 
-  pattern_is_a_remainder(code, trapped.pattern)
   turns_change_nothing(trapped.pattern, turns, code.ring.bits)
   algebra.shifts_add(trapped.pattern, turns * code.ring.bits, trapped.offset, m)
 }
@@ -72,7 +68,6 @@ proof fn burst_shows_in_both(code: Code, burst: Burst, frame: [u8]) {
     code.burst_bits(),
   )
 
-  unfold code.explains(burst, frame)
   field_sees_every_pattern(code, burst.pattern, code.power_of(burst))
   ring_ignores_turns(code, code.as_trapped(burst), code.turns_to(burst))
 }
@@ -98,7 +93,6 @@ proof fn power_gives_turns(code: Code, frame: [u8], trapped: Trapped, power: u64
 
   (pattern, remainder) = (trapped.pattern, code.remainder_by(frame, m))
   known = residue_of(shifted(pattern, trapped.offset, m), m)
-  pattern_is_a_remainder(code, pattern)
   prove code.turns.power(turns) == residue_of(shifted(1, turns * code.ring.bits, m), m)
   residues_multiply(pattern, trapped.offset, turns * code.ring.bits, m)
   if remainder == damage {
@@ -119,7 +113,6 @@ proof fn residues_multiply(a: u64, j: Int, k: Int, m: u64) {
 
   algebra.product_of_shifts(shifted(a, j, m), 64, shifted(1, k, m), 64, m)
   algebra.times_power(shifted(a, j, m), k, m)
-  algebra.shifts_add(a, j, k, m)
   algebra.shifts_add(shifted(a, j + k, m), 64, 64, m)
 }
 
@@ -157,12 +150,9 @@ proof fn search_finds_burst(
 
   prove turns >= 0 and turns * code.ring.bits + trapped.offset == code.power_of(burst)
   prove code.turns.power(turns) == power by {
-    unfold code.explains(burst, frame)
     power_gives_turns(code, frame, trapped, power, turns)
   }
 
-  prove tried <= turns by { unfold code.turns.has_none_below(tried, power) }
-  mul_monotonic(tried, turns, code.ring.bits)
   if tried < turns { powers_differ(code, tried, turns) }
 }
 
@@ -194,5 +184,4 @@ proof fn found_burst_explains(
 
   power_gives_turns(code, frame, trapped, code.turns.power(turns), turns)
   ring_ignores_turns(code, trapped, turns)
-  unfold code.explains(burst, frame)
 }

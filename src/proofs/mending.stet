@@ -13,7 +13,6 @@ proof fn burst_explains_its_damage(code: Code, sent: [u8], burst: Burst, receive
     (ring, field, power) = (code.ring.modulus(), code.field.modulus, code.power_of(burst))
     only_zero_adds_nothing(code.remainder_by(sent, ring), shifted(burst.pattern, power, ring))
     only_zero_adds_nothing(code.remainder_by(sent, field), shifted(burst.pattern, power, field))
-    unfold code.explains(burst, received)
   }
 }
 

@@ -22,15 +22,5 @@ pub proof fn returns_at_multiples(n: Int, period: Int, m: u64) {
   if n >= period {
     returns_at_multiples(n - period, period, m)
     shifts_add(1, period, n - period, m)
-    division_is_unique(n, period, (n - period) / period + 1, (n - period) % period)
-  } else {
-    unfold is_period(period, m)
   }
-}
-
-pub proof fn period_is_unique(a: Int, b: Int, m: u64) {
-  claim if is_period(a, m) and is_period(b, m) { a == b }
-
-  unfold is_period(a, m)
-  unfold is_period(b, m)
 }

@@ -19,11 +19,7 @@ pub proof fn shifts_add(a: u64, j: Int, k: Int, m: u64) {
   require j >= 0, k >= 0
   claim shifted(shifted(a, j, m), k, m) == shifted(a, j + k, m)
 
-  if k > 0 {
-    shifts_add(a, j, k - 1, m)
-    shift_once_more(a, j + k - 1, m)
-    shift_once_more(shifted(a, j, m), k - 1, m)
-  }
+  if k > 0 { shifts_add(a, j, k - 1, m) }
 }
 
 pub proof fn sum_times_x(a: u64, b: u64, m: u64) {
@@ -37,9 +33,6 @@ pub proof fn sum_shifted(a: u64, b: u64, n: Int, m: u64) {
   if n > 0 {
     sum_shifted(a, b, n - 1, m)
     sum_times_x(shifted(a, n - 1, m), shifted(b, n - 1, m), m)
-    shift_once_more(a, n - 1, m)
-    shift_once_more(b, n - 1, m)
-    shift_once_more(a ^ b, n - 1, m)
   }
 }
 
@@ -59,9 +52,6 @@ pub proof fn sum_times(a: u64, b: u64, p: u64, m: u64) {
     prove times_low_bit(a ^ b, p) == times_low_bit(a, p) ^ times_low_bit(b, p)
     sum_times(a, b, p >> 1, m)
     sum_times_x(high_a, high_b, m)
-    horner(a, p, m)
-    horner(b, p, m)
-    horner(a ^ b, p, m)
     regroup(times_x(high_a, m), times_x(high_b, m), times_low_bit(a, p), times_low_bit(b, p))
   }
 }
@@ -76,8 +66,6 @@ pub proof fn times_sum(a: u64, p: u64, q: u64, m: u64) {
     times_sum(a, p >> 1, q >> 1, m)
     sum_times_x(high_p, high_q, m)
     horner(a, p, m)
-    horner(a, q, m)
-    horner(a, p ^ q, m)
     regroup(times_x(high_p, m), times_x(high_q, m), times_low_bit(a, p), times_low_bit(a, q))
   }
 }
@@ -87,8 +75,6 @@ proof fn times_x_commutes(a: u64, p: u64, m: u64) {
 
   if p != 0 {
     times_x_commutes(a, p >> 1, m)
-    horner(a, p, m)
-    horner(times_x(a, m), p, m)
     sum_times_x(times_x(times(a, p >> 1, m), m), times_low_bit(a, p), m)
   }
 }
@@ -99,8 +85,6 @@ pub proof fn shift_commutes(a: u64, n: Int, p: u64, m: u64) {
 
   if n > 0 {
     shift_commutes(a, n - 1, p, m)
-    shift_once_more(a, n - 1, m)
-    shift_once_more(times(a, p, m), n - 1, m)
     times_x_commutes(shifted(a, n - 1, m), p, m)
   }
 }
@@ -110,7 +94,6 @@ pub proof fn factors_swap(a: u64, p: u64, q: u64, m: u64) {
 
   if p != 0 {
     factors_swap(a, p >> 1, q, m)
-    horner(a, p, m)
     horner(times(a, q, m), p, m)
     sum_times(times_x(times(a, p >> 1, m), m), times_low_bit(a, p), q, m)
     times_x_commutes(times(a, p >> 1, m), q, m)
@@ -124,7 +107,6 @@ pub proof fn already_reduced(a: u64, m: u64) {
   if a != 0 {
     halving_stays_reduced(a, m)
     already_reduced(a >> 1, m)
-    horner(1, a, m)
   }
 }
 
@@ -151,7 +133,6 @@ pub proof fn times_modulus(a: u64, m: u64) {
 
   half_the_modulus(m)
   already_reduced(m >> 1, m)
-  horner(1, m, m)
   times_commutes(a, m, m)
 }
 
@@ -193,10 +174,8 @@ pub proof fn product_of_shifts(a: u64, j: Int, b: u64, k: Int, m: u64) {
   require is_reduced(a, m), is_reduced(b, m), j >= 0, k >= 0
   claim times(shifted(a, j, m), shifted(b, k, m), m) == shifted(times(a, b, m), j + k, m)
 
-  shift_commutes(a, j, shifted(b, k, m), m)
   remainders_commute(a, shifted(b, k, m), m)
   shift_commutes(b, k, a, m)
-  remainders_commute(a, b, m)
   shifts_add(times(a, b, m), k, j, m)
 }
 
@@ -248,7 +227,6 @@ pub proof fn times_ring(a: u64, bits: Int, m: u64) {
   require 1 <= bits <= 63
   claim times(a, ring_of(bits), m) == shifted(a, bits, m) ^ a
 
-  unfold ring_of(bits)
   times_sum(a, u64(1) <<% bits, 1, m)
   times_shifted_word(a, 1, bits, m)
 }

@@ -6,8 +6,6 @@ proof fn next_bit_goes_in(frame: [u8], at: Int, order: BitOrder, m: u64) {
   require at >= 0
   claim register_after(frame, at + 1, order, m)
     == times_x(register_after(frame, at, order, m), m) ^ bit_at(frame, at, order)
-
-  unfold register_after(frame, at + 1, order, m)
 }
 
 pub proof fn word_goes_in(word: u64, frame: [u8], start: Int, count: Int, order: BitOrder, m: u64) {
@@ -23,7 +21,6 @@ pub proof fn word_goes_in(word: u64, frame: [u8], start: Int, count: Int, order:
     drop_last_bit(word, frame, start, count, order)
     word_goes_in(word >> 1, frame, start, count - 1, order, m)
     next_bit_goes_in(frame, start + count - 1, order, m)
-    algebra.sum_times_x(shifted(before, count - 1, m), reduced(word >> 1, m), m)
     algebra.shift_once_more(before, count - 1, m)
     algebra.horner(1, word, m)
   }
@@ -34,18 +31,9 @@ proof fn drop_last_bit(word: u64, frame: [u8], start: Int, count: Int, order: Bi
   claim holds_bits(word >> 1, frame, start, count - 1, order)
   claim bit_at(frame, start + count - 1, order) == algebra.times_low_bit(1, word)
 
-  prove coefficient(word, 0) == algebra.times_low_bit(1, word) by bits
-
-  unfold holds_bits(word, frame, start, count, order)
-  prove bit_at(frame, start + (count - 1), order) == coefficient(word, 0)
-  shift_lowers_terms(word, 1, 0)
   prove every at in 0..count - 1 {
     bit_at(frame, start + at, order) == coefficient(word >> 1, count - 2 - at)
-  } by {
-    shift_lowers_terms(word, 1, count - 2 - at)
   }
-
-  unfold holds_bits(word >> 1, frame, start, count - 1, order)
 }
 
 // Damage adds its own remainder to the frame's.
@@ -114,12 +102,7 @@ proof fn next_term(pattern: u64, power: Int) {
 
   claim terms_from(pattern, power + 1) == terms >> 1
   claim coefficient(pattern, power) == algebra.times_low_bit(1, terms)
-  claim if power >= pattern.bit_width() { terms == 0 } by { next_byte(pattern, power) }
-
-  if power < 64 {
-    prove terms_from(pattern, power + 1) == terms >> 1 by bits
-    prove coefficient(pattern, power) == algebra.times_low_bit(1, terms) by bits
-  }
+  claim if power >= pattern.bit_width() { terms == 0 }
 }
 
 proof fn difference_goes_in(
@@ -141,8 +124,6 @@ proof fn difference_goes_in(
     == register_after(a, at + 1, order, m)
       ^ (times_x(difference, m) ^ coefficient(pattern, last - at))
 
-  next_bit_goes_in(a, at, order, m)
-  next_bit_goes_in(b, at, order, m)
   flipped_bit(a, b, pattern, last, at, order)
   algebra.sum_times_x(before, difference, m)
   algebra.regroup(

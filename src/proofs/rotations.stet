@@ -69,9 +69,7 @@ proof fn fold_is_narrow(word: u64, span: Int) {
   claim (low ^ (word >> span)).bit_width() <= span
 
   prove (word >> span).bit_width() <= max(0, word.bit_width() - span) by bits
-  width_by_shift(word >> span, span)
   prove (low ^ (word >> span)) >> span == (word >> span) >> span by bits
-  width_by_shift(low ^ (word >> span), span)
 }
 
 proof fn word_comes_round(register: u64, word: u64, span: Int, bits: RingBits) {
@@ -151,15 +149,10 @@ proof fn rotation_divides(ring: Ring, a: u64, count: Size) {
 
   (high, low, up) = (a >> count, low_terms(a, count), ring.bits - count)
   prove rotated == high ^ (low <<% up) and is_reduced(rotated, m) and rotated & 1 == high & 1 by {
-    algebra.compare_degrees(a, m)
-    width_by_shift(a, ring.bits)
     halves_change_places(a, count, ring.bits)
-    width_by_shift(rotated, ring.bits)
-    algebra.compare_degrees(rotated, m)
   }
 
   swapped_halves_shift_back(a, count, ring.bits)
-  algebra.already_reduced(rotated, m)
   algebra.already_reduced(a, m)
 }
 
@@ -209,7 +202,6 @@ proof fn burst_is_trapped(ring: Ring, burst: Trapped, remainder: u64, burst_bits
   require ring.explains(burst, remainder, burst_bits), burst_bits <= ring.bits
   claim ring.traps_at(burst.offset, remainder, burst_bits)
 
-  algebra.compare_degrees(burst.pattern, ring.modulus())
   rotation_divides(ring, remainder, burst.offset)
   algebra.shift_cancels(
     ring.rotate_down(remainder, burst.offset),
@@ -217,8 +209,6 @@ proof fn burst_is_trapped(ring: Ring, burst: Trapped, remainder: u64, burst_bits
     burst.offset,
     ring.modulus(),
   )
-  width_by_shift(burst.pattern, burst_bits)
-  unfold ring.traps_at(burst.offset, remainder, burst_bits)
 }
 
 proof fn traps_are_at_ones(ring: Ring, remainder: u64, burst_bits: BurstBits) {
@@ -243,19 +233,6 @@ proof fn try_lowest_one(ring: Ring, untried: u64, remainder: u64, burst_bits: Bu
   algebra.compare_degrees(remainder, ring.modulus())
   rotation_divides(ring, remainder, offset)
   width_by_shift(register, burst_bits)
-  if register >> burst_bits != 0 {
-    prove not ring.traps_at(offset, remainder, burst_bits)
-    prove every other in 0..ring.bits {
-      if ring.traps_at(other, remainder, burst_bits) {
-        ((untried & (untried - 1)) >> other) & 1 == 1
-      }
-    } by {
-      lowest_one_is_cleared(untried, remainder, other)
-      unfold ring.has_every_trap(untried, remainder, burst_bits)
-    }
-
-    unfold ring.has_every_trap(untried & (untried - 1), remainder, burst_bits)
-  }
 }
 
 proof fn lowest_one_is_cleared(ones: u64, whole: u64, at: Int) {
@@ -281,8 +258,6 @@ pub proof fn only_one_burst_explains(
 
   (low, high) = if a.offset <= b.offset { (a, b) } else { (b, a) }
   (gap, m) = (high.offset - low.offset, ring.modulus())
-  algebra.compare_degrees(a.pattern, m)
-  algebra.compare_degrees(b.pattern, m)
   algebra.shifts_add(high.pattern, gap, low.offset, m)
   algebra.shift_cancels(shifted(high.pattern, gap, m), low.pattern, low.offset, m)
 

@@ -10,7 +10,6 @@ proof fn ring_has_an_inverse(checked: Design) {
 
   design.field_has_not_repeated(checked, 1)
   algebra.times_ring(1, checked.ring_bits, checked.field)
-  prove shifted(1, checked.ring_bits, checked.field) != 1
   algebra.shift_cancels(reduced(polynomial, checked.field), 0, 64, checked.field)
 }
 
@@ -47,8 +46,6 @@ proof fn multiple_clears_the_field(code: Code, ring: u64, field: u64, residue: u
   divider_gives_multiple(code, field ^ reduced(ring, m), multiple)
   algebra.times_sum(1, ring, multiple, m)
   algebra.already_reduced(multiple, m)
-  algebra.compare_degrees(ring, code.ring.modulus())
-  algebra.compare_degrees(multiple, m)
   gf2.degree_grows(ring, multiple)
 }
 
@@ -63,8 +60,6 @@ proof fn multiple_clears_the_ring(code: Code, ring: u64, multiple: u64) {
   algebra.already_reduced(ring, m)
   turns_change_nothing(reduced(multiple, m), 1, code.ring.bits)
 }
-
-proof fn sum_widens(a: u32, b: u32) { claim u64(a ^ b) == u64(a) ^ u64(b) }
 
 proof fn flip_adds_to_remainders(code: Code, a: [u8], b: [u8], pattern: u64, power: Int) {
   spec last = code.frame_bits() - 1 - power
@@ -100,21 +95,15 @@ proof fn flip_stays_in_check_bits(
 
   claim code.differ_only_in_check_bits(first, b)
 
-  unfold wire.differ_only_in(first, a, code.data_bits(), code.frame_bits(), code.order)
   prove every at in 0..8 * a.size {
     code.data_bits() <= at < code.frame_bits()
       or wire.bit_at(a, at, code.order) == wire.bit_at(b, at, code.order)
-  } by {
-    wire.flipped_bit(a, b, pattern, last, at, code.order)
   }
-
-  unfold wire.differ_only_in(first, b, code.data_bits(), code.frame_bits(), code.order)
 }
 
 proof fn data_bytes_are_kept(code: Code, a: [u8], b: [u8]) {
   require a.size == code.frame_bytes(), b.size == a.size, code.differ_only_in_check_bits(a, b)
   claim a[..code.data_bytes()] == b[..code.data_bytes()]
 
-  unfold wire.differ_only_in(a, b, code.data_bits(), code.frame_bits(), code.order)
   wire.same_bits_are_same_bytes(a, b, code.data_bytes(), code.order)
 }

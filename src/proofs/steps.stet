@@ -23,11 +23,7 @@ pub proof fn exponents_add(base_exponent: Size, j: Int, k: Int, m: u64) {
   claim is_reduced(power, m)
   claim shifted(power, base_exponent * k, m) == residue_of_power(base_exponent, j + k, m)
 
-  unfold residue_of_power(base_exponent, j, m)
-  unfold residue_of_power(base_exponent, j + k, m)
-  algebra.shifts_add(1, base_exponent * j, 64, m)
   algebra.shifts_add(1, base_exponent * j + 64, base_exponent * k, m)
-  algebra.shifts_add(1, base_exponent * (j + k), 64, m)
 }
 
 proof fn giant_step_divides(table: Logarithms, rest: u64, skipped: Int) {
@@ -82,7 +78,6 @@ proof fn first_match_is_least(
   higher_bit_keeps_lowest(matches, 0)
   exponents_add(table.base_exponent, matches.trailing_zeros(), skipped, table.modulus)
   prove every other in skipped..exponent { table.power(other) != residue } by {
-    prove table.powers[other - skipped] != rest
     exponents_add(table.base_exponent, other - skipped, skipped, table.modulus)
     algebra.shift_cancels(
       table.power(other - skipped),
@@ -91,16 +86,4 @@ proof fn first_match_is_least(
       table.modulus,
     )
   }
-
-  unfold table.has_none_below(skipped, residue)
-  unfold table.has_none_below(exponent, residue)
-}
-
-proof fn lower_the_limit(table: Logarithms, high: Int, low: Int, residue: u32) {
-  claim if low <= high and table.has_none_below(high, residue) {
-    table.has_none_below(low, residue)
-  }
-
-  unfold table.has_none_below(high, residue)
-  unfold table.has_none_below(low, residue)
 }

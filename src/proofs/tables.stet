@@ -38,7 +38,6 @@ proof fn add_digit(factor: u64, p: u32, at: Int, m: u64) {
     == times(factor, low_digits(p, at), m) ^ times(shifted(factor, 4 * at, m), digit, m)
 
   prove low_digits(p, at + 1) == low_digits(p, at) ^ (digit <<% (4 * at)) by bits
-  prove digit.bit_width() <= 4 by bits
   algebra.times_sum(factor, low_digits(p, at), digit <<% (4 * at), m)
   algebra.times_shifted_word(factor, digit, 4 * at, m)
   algebra.shift_commutes(factor, 4 * at, digit, m)
@@ -56,7 +55,6 @@ proof fn halves_add_up(word: u64, carried: u32, m: Modulus) {
   algebra.times_shifted_word(shifted(1, 64, m), high, 32, m)
   algebra.shift_commutes(shifted(1, 64, m), 32, high, m)
   algebra.shifts_add(1, 64, 32, m)
-  algebra.shift_commutes(1, 64, word ^ u64(carried), m)
 }
 
 // Adding the residue of the bits that a shift pushes out of a word makes up for them.

@@ -2,10 +2,6 @@
 
 part of gf2
 
-pub proof fn remainder_fits(a: u64, modulus: Modulus) {
-  claim if is_reduced(a, modulus) { a < 1 << 32 } by bits
-}
-
 proof fn subtract_modulus(rest: u64, shift: Int, modulus: Modulus) {
   require 0 <= shift < 64 - degree(modulus), degree(rest) <= shift + degree(modulus)
   claim modulus << shift == modulus <<% shift
@@ -18,15 +14,9 @@ proof fn subtract_modulus(rest: u64, shift: Int, modulus: Modulus) {
 
   shift_adds_to_degree(modulus, shift)
   top_term_cancels(rest, modulus <<% shift)
-  top_term_is_set(rest, shift + degree(modulus))
   algebra.times_sum(1, rest, modulus <<% shift, modulus)
   algebra.times_shifted_word(1, modulus, shift, modulus)
   algebra.times_modulus(1, modulus)
-}
-
-proof fn top_term_is_set(a: u64, at: Int) {
-  require 0 <= at < 64, degree(a) <= at
-  claim ((a >> at) & 1 == 1) == (degree(a) == at) by bits
 }
 
 proof fn top_term_cancels(a: u64, b: u64) {
@@ -54,7 +44,6 @@ proof fn add_partial_product(product: u64, a: u32, b: u32, shift: Int, m: Modulu
   next_term(b, shift)
   shift_adds_to_degree(a, shift)
   algebra.times_sum(1, product, u64(a) <<% shift, m)
-  algebra.times_shifted_word(1, a, shift, m)
   algebra.times_sum(reduced(a, m), low_terms(b, shift), u64(1) <<% shift, m)
   algebra.times_shifted_word(reduced(a, m), 1, shift, m)
 }
@@ -82,11 +71,8 @@ pub proof fn double_power(power: u32, a: u64, n: Int, m: Modulus) {
   require n >= 0, is_reduced(a, m), power == shifted(a, n, m)
   claim reduced(u64(power) << 1, m) == shifted(a, n + 1, m)
 
-  prove u64(power) << 1 == u64(power) <<% 1
-
   algebra.already_reduced(power, m)
   algebra.times_shifted_word(1, power, 1, m)
-  algebra.shifts_add(a, n, 1, m)
 }
 
 pub proof fn degree_grows(a: u64, b: u64) {
