@@ -50,7 +50,7 @@ A sealed frame is a multiple of x^c + 1 (the ring) and of an irreducible polynom
 1. The ring's remainder is rotated in a shift register until the burst is trapped at its low end. That gives the pattern, and its position modulo c.
 2. Dividing the field's remainder by that much of the answer leaves a power of x^c, whose exponent is the rest of the position. One lookup finds it in a frame of up to 64c bits, and each further 64c bits takes one multiplication and another lookup.
 
-These times are from bench/, on one core of an AMD EPYC. Setup takes 20 to 130 µs. The longest frame for 32-bit bursts, 11 GB, was mended in 7 s.
+These times are from bench/, on one core of an AMD EPYC. Setup takes 10 to 30 µs. The longest frame for 32-bit bursts, 11 GB, was mended in 7 s.
 
 | Frame | Burst | Seal | Check a clean frame | Mend |
 |-|-|-|-|-|
@@ -59,14 +59,22 @@ These times are from bench/, on one core of an AMD EPYC. Setup takes 20 to 130 �
 | 64 KB | 32 bits | 40 µs | 40 µs | 40 µs |
 
 ## What's proved
-- Setup's check passes exactly the lengths and polynomials that meet Fire's conditions, fit the package's limits and leave room for data. So it refuses a frame that's too long. Finding a polynomial's period, which that check relies on, is only tested.
-- Any burst that's reported lies wholly inside the frame, and is no longer than the designed length.
-- A frame that's rejected, or reported as clean, is left as it came. `seal` only refuses a buffer of the wrong size, and leaves that unchanged.
-- Each call of `mend` adds one to the tally, under clean, rejected or its burst's length, and changes no other count.
-- `seal` and `mend` never allocate or loop forever.
+These hold for every code that setup accepts, in both bit orders. The claims are in firecode.stet, and proved.stet has the whole trip from sender to receiver. The numbers are those of the rules in NOTES.md.
+1. **Every burst within the designed length is mended.** Whatever happens to one such run of a sealed frame's bits, `mend` gives back the frame that was sent, and reports that burst.
+2. `seal` changes nothing but the check bits, and only refuses a buffer of the wrong size, which it leaves alone. What it seals reads as clean, and a clean frame is never changed.
+3. When `mend` reports a burst, that burst lies wholly inside the frame and is no longer than the designed length. Just its bad bits were flipped, and the frame now reads as clean. A rejected frame is left as it came.
+4. A code has the lengths, bit order and polynomials that were asked for. Setup refuses a field polynomial that has factors, and a frame that's too long for the polynomials' true periods. Once a field polynomial has passed the test for factors, setup accepts exactly the lengths that meet Fire's conditions, fit the package's limits and leave room for data. Left to choose, it takes a ring of 2b - 1 bits, and its listed polynomial of the least degree that would cover the frame.
+5. Each call of `mend` adds one to the tally, under clean, rejected or its burst's length, and changes no other count. `mended()` and `frames()` are the sums of those counts.
+6. No call panics or loops forever, unless a tally reaches 2^63 frames. That's the one `panic` that `stet add` mentions. `seal` and `mend` never allocate.
+
+Nothing is proved about how long a call takes, or how often damage beyond the design is mended wrongly. It's for the caller to give `tally.bursts` a length from 1 to 32.
+
+The proofs compare the code with a plain shift register that takes one bit at a time. That's defined in src/algebra.stet and src/wire.stet, and the lemmas are in src/proofs/.
 
 ## What's only tested
-- **That every burst within the designed length is found and mended.** The tests try every burst in several small codes, solid bursts of each length at every position, random bursts under random polynomials in both bit orders, and frames of full length up to 98 MB.
-- That nothing else is mended. For six small codes, every possible remainder is compared with a search through all bursts.
-- That sealing keeps the data, and that a sealed frame reads as clean. The check bits are compared with plain long division, and with two published generators.
-- That no frame causes a panic. Some indexes and shifts are still checked at run time.
+- **That setup doesn't refuse a good polynomial as having factors.** Every polynomial of up to degree 9 is compared with trial division, and some of each higher degree with SymPy's answers.
+- **That each listed polynomial is the lowest primitive one of its degree.** All 32 are compared with a search, and with SymPy's list. For every burst length, the choice is pinned at the first and last frame length of each degree, since it's part of the wire format.
+- **That the bits on the wire are those that other devices expect.** The check bits are compared with plain long division and two published generators, and `:low_first` with mirrored bytes.
+- Which `SetupError` a refusal gives, and whether a rejection says `:not_a_burst` or `:outside_frame`.
+
+The proved rules are tested too, on every burst in several small codes, on random codes, and on frames of full length up to 98 MB.
