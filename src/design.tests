@@ -49,6 +49,20 @@ test "the shortest frame that a refusal names is accepted" {
   panic("an empty frame was accepted")
 }
 
+// (x^3 + 1)(x^6 + x^3 + 1) is x^9 + 1, so its 9 check bits fill the longest frame that it covers.
+test "the frame's length isn't blamed if no length would do" {
+  _ = check(each(9, 10), 2, Polynomials { ring_bits: 3, field: 0b100_1001 }) catch e {
+    expect e is not :frame_too_short(_) | :frame_too_long(_)
+    return
+  }
+
+  panic("a code with no room for data was accepted")
+}
+
+test "bursts of 1 bit aren't told to use a degree of 1, which is always refused" {
+  expect check(9, 1, Polynomials { ring_bits: 4, field: 1 }) fails :field_degree_too_low(2)
+}
+
 test "a burst length that's out of range is refused" {
   burst_bits = each(Int.min_value(), 0, 33, Int.max_value())
   expect choose(1000, burst_bits) fails :burst_out_of_range
