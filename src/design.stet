@@ -82,6 +82,19 @@ pub fn check(frame_bits: Int, burst_bits: Int, polynomials: Polynomials) -> Desi
 
   claim if succeeds { result.polynomials() == polynomials }
 
+  // A refusal that blames the frame's length names the nearest one that's accepted.
+  claim if fails SetupError.frame_too_short(least) {
+    frame_bits < least
+      and is_fire_code(least, burst_bits, polynomials)
+      and not is_fire_code(least - 1, burst_bits, polynomials)
+  }
+
+  claim if fails SetupError.frame_too_long(most) {
+    frame_bits > most
+      and is_fire_code(most, burst_bits, polynomials)
+      and not is_fire_code(most + 1, burst_bits, polynomials)
+  }
+
   Polynomials { ring_bits, field } = polynomials
   if not 1 <= burst_bits <= max_burst_bits { fail SetupError.burst_out_of_range }
   if ring_bits < 2 * burst_bits - 1 { fail SetupError.ring_too_short(2 * burst_bits - 1) }

@@ -63,6 +63,41 @@ test "bursts of 1 bit aren't told to use a degree of 1, which is always refused"
   expect check(9, 1, Polynomials { ring_bits: 4, field: 1 }) fails :field_degree_too_low(2)
 }
 
+test "each limit that a refusal puts on the polynomials is met by a code, and no code passes it" {
+  burst_bits = each(1..=32)
+  (ring_bits, field) = each((0, u64(0)), (64, u64(0)), (63, u64(0)), (63, u64(1) << 33))
+  _ = check(100, burst_bits, Polynomials { ring_bits, field }) catch e {
+    accepted = shortest_designs(burst_bits)
+    rings = accepted.map(design => Int(design.ring_bits))
+    degrees = accepted.map(design => gf2.degree(design.field))
+    match e {
+      :ring_too_short(least) => { expect rings.min() == least }
+      :ring_too_long(most) => { expect rings.max() == most }
+      :field_degree_too_low(least) => { expect degrees.min() == least }
+      :field_degree_too_high(most) => { expect degrees.max() == most }
+      else => panic("no limit was named")
+    }
+
+    return
+  }
+
+  panic("polynomials that are out of range were accepted")
+}
+
+// Tries every degree with the rings on both sides of each limit, for one bit of data.
+fn shortest_designs(burst_bits: Int) -> List<Design> {
+  var accepted = List<Design>()
+  for ring_bits in [2 * burst_bits - 2, 2 * burst_bits - 1, 2 * burst_bits, 63, 64] {
+    for degree in 1..=32 {
+      polynomials = Polynomials { ring_bits, field: gf2.lowest_primitive(degree) }
+      design = check(ring_bits + degree + 1, burst_bits, polynomials) catch _ { continue }
+      accepted.push(design)
+    }
+  }
+
+  accepted
+}
+
 test "a burst length that's out of range is refused" {
   burst_bits = each(Int.min_value(), 0, 33, Int.max_value())
   expect choose(1000, burst_bits) fails :burst_out_of_range
