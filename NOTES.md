@@ -16,7 +16,8 @@
 ## Other rules
 - The package chooses x^(2b - 1) + 1 for bursts of b bits, and the lowest primitive polynomial of the least degree that covers the frame. Both ends choose separately, so that choice is part of the wire format.
 - A caller's own polynomials can have a ring of up to 63 bits and a field of degree up to 32. The field's needn't be primitive.
-- A frame with no room for a data bit is refused at setup, and if the package chooses the polynomials, the refusal names the shortest frame that it accepts.
+- A frame with no room for a data bit is refused at setup. So are polynomials whose check bits fill their longest frame, as `:no_room_for_data`.
+- A refusal that blames the frame's length names the nearest length that's accepted.
 - A frame needn't be whole bytes. The spare bits of its last byte are ignored, and left alone.
 - A burst's length runs from its first bad bit to its last, and the bits between may be good.
 - A burst that wraps from the end of a frame to its start falls outside the frame.

@@ -28,6 +28,7 @@ pub type SetupError =
   | field_degree_too_high(Int)
   | field_has_factors
   | field_divides_ring
+  | no_room_for_data
   | frame_too_short(Int)
   | frame_too_long(Int)
 
@@ -41,6 +42,7 @@ SetupError is Shown {
       :field_degree_too_high(most) => "the field polynomial can have a degree of at most {most}"
       :field_has_factors => "the field polynomial must be irreducible, with a constant term of 1"
       :field_divides_ring => "the field polynomial must not divide the ring polynomial"
+      :no_room_for_data => "the polynomials' check bits fill the longest frame that they protect"
       :frame_too_short(least) => "the frame needs at least {least} bits to have room for data"
       :frame_too_long(most) => "the polynomials can only protect a frame of up to {most} bits"
     }
@@ -100,13 +102,15 @@ pub fn check(frame_bits: Int, burst_bits: Int, polynomials: Polynomials) -> Desi
   if ring_bits < 2 * burst_bits - 1 { fail SetupError.ring_too_short(2 * burst_bits - 1) }
   if ring_bits > max_ring_bits { fail SetupError.ring_too_long(max_ring_bits) }
 
+  // A degree of 1 never passes the later tests, so a refusal doesn't suggest it.
   degree = gf2.degree(field)
-  if degree < burst_bits { fail SetupError.field_degree_too_low(burst_bits) }
+  if degree < burst_bits { fail SetupError.field_degree_too_low(max(burst_bits, 2)) }
   if degree > gf2.max_degree { fail SetupError.field_degree_too_high(gf2.max_degree) }
   period = gf2.period(field) else fail SetupError.field_has_factors
   if ring_bits % period == 0 { fail SetupError.field_divides_ring }
 
   longest = longest_frame(ring_bits, period)
+  if longest <= ring_bits + degree { fail SetupError.no_room_for_data }
   if frame_bits > longest { fail SetupError.frame_too_long(longest) }
   if frame_bits <= ring_bits + degree { fail SetupError.frame_too_short(ring_bits + degree + 1) }
 

@@ -51,12 +51,8 @@ test "the shortest frame that a refusal names is accepted" {
 
 // (x^3 + 1)(x^6 + x^3 + 1) is x^9 + 1, so its 9 check bits fill the longest frame that it covers.
 test "the frame's length isn't blamed if no length would do" {
-  _ = check(each(9, 10), 2, Polynomials { ring_bits: 3, field: 0b100_1001 }) catch e {
-    expect e is not :frame_too_short(_) | :frame_too_long(_)
-    return
-  }
-
-  panic("a code with no room for data was accepted")
+  polynomials = Polynomials { ring_bits: 3, field: 0b100_1001 }
+  expect check(each(9, 10), 2, polynomials) fails :no_room_for_data
 }
 
 test "bursts of 1 bit aren't told to use a degree of 1, which is always refused" {
