@@ -63,7 +63,7 @@ These hold for every code that setup accepts, in both bit orders. The claims are
 1. **Every burst within the designed length is mended.** Whatever happens to one such run of a sealed frame's bits, `mend` gives back the frame that was sent, and reports that burst.
 2. `seal` changes nothing but the check bits, and only refuses a buffer of the wrong size, which it leaves alone. What it seals reads as clean, and a clean frame is never changed.
 3. When `mend` reports a burst, that burst lies wholly inside the frame and is no longer than the designed length. Just its bad bits were flipped, and the frame now reads as clean. A rejected frame is left as it came.
-4. A code has the lengths, bit order and polynomials that were asked for. Setup refuses a field polynomial that has factors, and a frame that's too long for the polynomials' true periods. Once a field polynomial has passed the test for factors, setup accepts exactly the lengths that meet Fire's conditions, fit the package's limits and leave room for data. Left to choose, it takes a ring of 2b - 1 bits, and its listed polynomial of the least degree that would cover the frame.
+4. A code has the lengths, bit order and polynomials that were asked for. Setup accepts exactly the lengths and polynomials that meet Fire's conditions, fit the package's limits and leave room for data. So it refuses a field polynomial that has factors, and a frame that's too long for the polynomials' true periods. Its test for factors never refuses a good polynomial. Left to choose, it takes a ring of 2b - 1 bits, and its listed polynomial of the least degree that would cover the frame.
 5. Each call of `mend` adds one to the tally, under clean, rejected or its burst's length, and changes no other count. `mended()` and `frames()` are the sums of those counts.
 6. No call panics or loops forever, unless a tally reaches 2^63 frames. That's the one `panic` that `stet add` mentions. `seal` and `mend` never allocate.
 
@@ -72,7 +72,6 @@ Nothing is proved about how long a call takes, or how often damage beyond the de
 The proofs compare the code with a plain shift register that takes one bit at a time. That's defined in src/algebra.stet and src/wire.stet, and the lemmas are in src/proofs/.
 
 ## What's only tested
-- **That setup doesn't refuse a good polynomial as having factors.** Every polynomial of up to degree 9 is compared with trial division, and some of each higher degree with SymPy's answers.
 - **That each listed polynomial is the lowest primitive one of its degree.** All 32 are compared with a search, and with SymPy's list. For every burst length, the choice is pinned at the first and last frame length of each degree, since it's part of the wire format.
 - **That the bits on the wire are those that other devices expect.** The check bits are compared with plain long division and two published generators, and `:low_first` with mirrored bytes.
 - Which `SetupError` a refusal gives, and whether a rejection says `:not_a_burst` or `:outside_frame`.

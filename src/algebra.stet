@@ -5,6 +5,7 @@
 // from 1 to 63, so the same words serve for the ring and for the field.
 
 part proofs/products, proofs/factors, proofs/fermat, proofs/irreducible, proofs/periods
+part proofs/conjugates
 
 // Whether `a` has a lower degree than `m`, so that it's a remainder.
 pub spec fn is_reduced(a: u64, m: u64) -> Bool {

@@ -83,6 +83,7 @@ pub fn check(frame_bits: Int, burst_bits: Int, polynomials: Polynomials) -> Desi
   }
 
   claim if succeeds { result.polynomials() == polynomials }
+  claim if fails SetupError.field_has_factors { not algebra.is_field(polynomials.field) }
 
   // A refusal that blames the frame's length names the nearest one that's accepted.
   claim if fails SetupError.frame_too_short(least) {

@@ -114,11 +114,15 @@ pub fn divide(dividend: u32, divisor: u32, modulus: Modulus) -> u64? {
 
 // This is Ben-Or's test: any factor of degree d also divides x^(2^d) + x.
 pub fn is_irreducible(modulus: Modulus) -> Bool {
-  claim if result { algebra.has_no_factor(modulus) }
+  claim result == algebra.has_no_factor(modulus)
 
   for factor_degree in 1..degree(modulus) / 2 + 1 {
     // Each round rules out the factors of one more degree.
     invariant algebra.has_no_factor_below(factor_degree, modulus)
+
+    proof if algebra.has_no_factor(modulus) {
+      algebra.irreducible_passes_round(factor_degree, modulus)
+    }
 
     _inverse = divide(1, power_of_x(1 << factor_degree, modulus) ^ 0b10, modulus) else return false
     proof algebra.round_rules_out_degree(factor_degree, _inverse, modulus)
@@ -131,6 +135,7 @@ pub fn is_irreducible(modulus: Modulus) -> Bool {
 // Returns the least positive exponent that makes a power of x equal to 1. Returns none if the
 // modulus has factors, or is x itself.
 pub fn period(modulus: Modulus) -> Size? {
+  claim (result is not none) == algebra.is_field(modulus)
   claim if result is some(shifts) { 1 <= shifts < 1 << max_degree }
   claim if result is some(shifts) {
     algebra.is_field(modulus) and algebra.is_period(shifts, modulus)
