@@ -63,8 +63,8 @@ These hold for every code that setup accepts, in both bit orders. The claims are
 1. **Every burst within the designed length is mended.** Whatever happens to one such run of a sealed frame's bits, `mend` gives back the frame that was sent, and reports that burst.
 2. `seal` changes nothing but the check bits, and only refuses a buffer of the wrong size, which it leaves alone. What it seals reads as clean, and a clean frame is never changed.
 3. When `mend` reports a burst, that burst lies wholly inside the frame and is no longer than the designed length. Just its bad bits were flipped, and the frame now reads as clean. A rejected frame is left as it came.
-4. A code has the lengths, bit order and polynomials that were asked for. Setup accepts exactly the lengths and polynomials that meet Fire's conditions, fit the package's limits and leave room for data. So it refuses a field polynomial that has factors, and a frame that's too long for the polynomials' true periods. Its test for factors never refuses a good polynomial. Left to choose, it takes a ring of 2b - 1 bits, and its listed polynomial of the least degree that would cover the frame.
-5. Each call of `mend` adds one to the tally, under clean, rejected or its burst's length, and changes no other count. `mended()` and `frames()` are the sums of those counts.
+4. A code has the lengths, bit order and polynomials that were asked for. Setup accepts exactly the lengths and polynomials that meet Fire's conditions, fit the package's limits and leave room for data. So it refuses a field polynomial that has factors, and a frame that's too long for the polynomials' true periods. Its test for factors never refuses a good polynomial. If it refuses a frame's length for your own polynomials, the length that it names is accepted. Left to choose, it takes a ring of 2b - 1 bits, and its listed polynomial of the least degree that would cover the frame.
+5. A new tally's counts are all 0. Each call of `mend` adds one, under clean, rejected or its burst's length, and changes no other count. `mended()` and `frames()` are the sums of those counts.
 6. No call panics or loops forever, unless a tally reaches 2^63 frames. That's the one `panic` that `stet add` mentions. `seal` and `mend` never allocate.
 
 Nothing is proved about how long a call takes, or how often damage beyond the design is mended wrongly. It's for the caller to give `tally.bursts` a length from 1 to 32.
@@ -74,6 +74,7 @@ The proofs compare the code with a plain shift register that takes one bit at a 
 ## What's only tested
 - **That each listed polynomial is the lowest primitive one of its degree.** All 32 are compared with a search, and with SymPy's list. For every burst length, the choice is pinned at the first and last frame length of each degree, since it's part of the wire format.
 - **That the bits on the wire are those that other devices expect.** The check bits are compared with plain long division and two published generators, and `:low_first` with mirrored bytes.
-- Which `SetupError` a refusal gives, and whether a rejection says `:not_a_burst` or `:outside_frame`.
+- Which `SetupError` a refusal gives, and that the other limits that refusals name can be met.
+- Whether a rejection says `:not_a_burst` or `:outside_frame`.
 
 The proved rules are tested too, on every burst in several small codes, on random codes, and on frames of full length up to 98 MB.

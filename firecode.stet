@@ -88,6 +88,17 @@ pub fn Code.new(
     result.data_bits() == data_bits and result.data_bytes() == data_bits / 8
   }
 
+  claim if succeeds { result.data_bits() + result.check_bits() == frame_bits }
+
+  // A caller who takes a refusal's advice on the frame's length isn't refused again.
+  claim if polynomials is some(pair) and fails :frame_too_short(least) {
+    design.is_fire_code(least, burst_bits, pair)
+  }
+
+  claim if polynomials is some(pair) and fails :frame_too_long(most) {
+    design.is_fire_code(most, burst_bits, pair)
+  }
+
   claim never panics
   claim terminates
 
@@ -124,7 +135,7 @@ pub fn Code.polynomials(self) -> Polynomials { @design.polynomials() }
 // Sets the check bits at the end of a frame, whatever they were before.
 pub fn Code.seal(self, edit frame: [u8]) fails FrameError {
   claim fails == (frame.size != @frame_bytes())
-  claim if fails { frame == old frame }
+  claim if fails { (fails :wrong_size) and frame == old frame }
   claim if succeeds {
     @is_sealed(frame) and @differ_only_in_check_bits(old frame, frame)
   }
@@ -172,6 +183,8 @@ pub fn Code.mend(self, edit frame: [u8], edit tally: Tally) -> Burst? fails Fram
       }
     }
   }
+
+  claim (fails :wrong_size) == (frame.size != @frame_bytes())
 
   // A sealed frame reads as clean, and no other does.
   claim (succeeds and result is none) == @is_sealed(old frame)
@@ -310,9 +323,10 @@ spec fn Code.covers(self, burst: Burst) -> Bool {
     and burst.start + burst.length <= @frame_bits()
 }
 
-// Whether two frames differ in just the bad bits of a burst that the code covers.
+// Whether two frames differ in just the bad bits of a burst that the code covers. This doesn't
+// call `Burst.last`, so that a slip there can't change what `start` means in the claims.
 pub spec fn Code.differ_by(self, a: [u8], b: [u8], burst: Burst) -> Bool {
-  @covers(burst) and wire.differ_by(a, b, burst.pattern, burst.last(), @order)
+  @covers(burst) and wire.differ_by(a, b, burst.pattern, burst.start + burst.length - 1, @order)
 }
 
 // Runs the frame through both registers in one pass, a word at a time.

@@ -12,7 +12,11 @@ pub const max_degree = 32
 pub type Modulus = u64 where 2 <= it < 1 << (max_degree + 1)
 
 // The polynomial 0 has degree -1.
-pub fn degree(polynomial: u64) -> Int { polynomial.bit_width() - 1 }
+pub fn degree(polynomial: u64) -> Int {
+  claim if polynomial == 0 { result == -1 } else { 0 <= result < 64 and polynomial >> result == 1 }
+
+  polynomial.bit_width() - 1
+}
 
 pub fn remainder(dividend: u64, modulus: Modulus) -> u32 {
   claim result == reduced(dividend, modulus)

@@ -8,7 +8,12 @@ pub type Tally {
   by_length: [Int; max_burst_bits] = [0; max_burst_bits],  // Bursts of one bit come first.
 }
 
-pub fn Tally.new() -> Tally { Tally {} }
+pub fn Tally.new() -> Tally {
+  claim result.clean == 0 and result.rejected == 0 and result.by_length.sum() == 0
+  claim every length: BurstBits { result.bursts(length) == 0 }
+
+  Tally {}
+}
 
 // How many of the mended bursts had this length.
 pub fn Tally.bursts(self, length: BurstBits) -> Int { @by_length[length - 1] }
