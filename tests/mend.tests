@@ -61,6 +61,25 @@ test "noise is either left alone or made into a sealed frame by one short burst"
   expect tally.frames() == 32
 }
 
+test "every burst that starts before a shortened frame is rejected, and changes nothing" {
+  // The frame is the end of a longer one, whose remainders it's given by way of its check bits.
+  long = Code.new(279, 5)
+  cut_bytes = each(1, 16, 31)
+  short = Code.new(279 - 8 * cut_bytes, 5, long.polynomials())
+  outside = every_burst(long).filter(burst => burst.start < 8 * cut_bytes)
+  var tally = Tally.new()
+  for burst in outside {
+    var longer = damaged(List.filled(35, u8(0)), burst)
+    long.seal(edit longer)
+    received = List.filled(short.data_bytes(), u8(0)) + longer[long.data_bytes()..]
+    var frame = copy received
+    expect short.mend(edit frame, edit tally) fails :outside_frame
+    expect frame == received
+  }
+
+  expect tally.rejected == outside.size and tally.frames() == outside.size
+}
+
 test "clean and rejected frames are counted, and left as they came" {
   code = Code.new(224, 12, gsm)
   var rng = random.new(2), tally = Tally.new()
