@@ -371,5 +371,7 @@ simd fn Code.remainders(self, frame: [u8]) -> Remainders {
     word = (field <<% odd_bits) | tail
   }
 
+  // Whether or not there was a partial word, the whole frame has now gone in.
+  prove reduced(word ^ u64(residue), @field.modulus) == @remainder_by(frame, @field.modulus)
   Remainders { ring: @ring.remainder(ring), residue: @field.residue(word, residue) }
 }
