@@ -11,7 +11,6 @@ pub proof fn irreducible_passes_round(degree: Int, m: u64) {
   require has_no_factor(m), 1 <= degree < m.bit_width() - 1
   claim share_no_factor(shifted(1, 1 << degree, m) ^ 0b10, m)
 
-  x_is_a_remainder(m)
   x_does_not_come_back(degree, m)
   conjugate_is_a_power(degree, m)
   sum_is_reduced(shifted(1, 1 << degree, m), 0b10, m)
@@ -67,7 +66,6 @@ proof fn terms_grow(below_top: Int, degree: Int, m: u64) {
     power = degree - below_top
     lower = term(square(0b10, m), degree - 1, power - 1, m)
     same = term(square(0b10, m), degree - 1, power, m)
-    x_is_a_remainder(m)
     terms_grow(below_top - 1, degree, m)
     term_is_a_bit(0b10, degree, power, m)
     first_factor_splits_off(0b10, degree, power, m)
@@ -81,7 +79,6 @@ proof fn term_is_a_bit(r: u64, count: Int, power: Int, m: u64) {
   claim term(r, count, power, m) <= 1
 
   coefficient = term(r, count, power, m)
-  first_factor_splits_off(r, count, power, m)
   last_factor_splits_off(square(r, m), count, power, m)
   conjugate_of_square(r, count - 1, m)
   square_of_term(r, count, power, m)
@@ -105,7 +102,6 @@ proof fn last_factor_splits_off(r: u64, count: Int, power: Int, m: u64) {
   claim term(r, count, power, m)
     == term(r, count - 1, power - 1, m) ^ times(term(r, count - 1, power, m), last, m)
 
-  first_factor_splits_off(r, count, power, m)
   if count > 1 {
     next = square(r, m)
     low = term(next, count - 2, power - 2, m)
@@ -114,8 +110,6 @@ proof fn last_factor_splits_off(r: u64, count: Int, power: Int, m: u64) {
     conjugate_of_square(r, count - 2, m)
     last_factor_splits_off(next, count - 1, power - 1, m)
     last_factor_splits_off(next, count - 1, power, m)
-    first_factor_splits_off(r, count - 1, power - 1, m)
-    first_factor_splits_off(r, count - 1, power, m)
     roots_swap(low, middle, high, r, last, m)
   }
 }
@@ -126,7 +120,6 @@ proof fn roots_swap(low: u64, middle: u64, high: u64, r: u64, s: u64, m: u64) {
     == (low ^ times(middle, r, m)) ^ times(middle ^ times(high, r, m), s, m)
 
   sum_times(middle, times(high, s, m), r, m)
-  sum_times(middle, times(high, r, m), s, m)
   factors_swap(high, r, s, m)
   regroup(low, times(middle, s, m), times(middle, r, m), times(times(high, r, m), s, m))
 }
@@ -139,8 +132,6 @@ proof fn square_of_term(r: u64, count: Int, power: Int, m: u64) {
   if count > 0 {
     next = square(r, m)
     (lower, same) = (term(next, count - 1, power - 1, m), term(next, count - 1, power, m))
-    first_factor_splits_off(r, count, power, m)
-    first_factor_splits_off(next, count, power, m)
     square_of_term(next, count - 1, power - 1, m)
     square_of_term(next, count - 1, power, m)
     square_of_sum(lower, times(same, r, m), m)
@@ -163,7 +154,6 @@ proof fn square_of_product(a: u64, b: u64, m: u64) {
   claim square(times(a, b, m), m) == times(square(a, m), square(b, m), m)
 
   products_associate(times(a, b, m), a, b, m)
-  products_associate(square(a, m), b, b, m)
   factors_swap(a, a, b, m)
 }
 
@@ -172,7 +162,6 @@ proof fn products_associate(a: u64, b: u64, c: u64, m: u64) {
   claim times(a, times(b, c, m), m) == times(times(a, b, m), c, m)
 
   remainders_commute(a, times(b, c, m), m)
-  remainders_commute(a, b, m)
   factors_swap(b, c, a, m)
 }
 
@@ -187,16 +176,10 @@ proof fn conjugate_is_a_power(n: Int, m: u64) {
   require m.bit_width() > 2, 0 <= n < 63
   claim conjugate(0b10, n, m) == shifted(1, 1 << n, m)
 
-  x_is_a_remainder(m)
-  shift_once_more(1, 0, m)
   if n > 0 {
     conjugate_is_a_power(n - 1, m)
     product_of_shifts(1, 1 << (n - 1), 1, 1 << (n - 1), m)
   }
-}
-
-proof fn x_is_a_remainder(m: u64) {
-  claim if m.bit_width() > 2 { is_reduced(0b10, m) and times_x(1, m) == 0b10 } by bits
 }
 
 proof fn step_adds_to_degree(a: u64, next: u64, m: u64) {
