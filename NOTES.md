@@ -4,6 +4,9 @@
 - **Does a frame's length include its check bits?** Here it does. It's counted in bits, as a burst is.
 - **Who chooses the polynomials?** The package does, unless the caller names them to match an existing device. Either way, a frame that's too long for them is refused.
 - **How long is "a short run"?** Up to 32 bits, so that each remainder fits in one machine word.
+- **Should a dead wire be rejected?** Here it isn't: all zeros is a valid frame, and some codes mend all ones into one. Adding a constant to the check bits could reject both, but would change the wire format.
+- **Is there an existing device to match?** Only its polynomials and bit order can be set. One that inverts its check bits, or starts its register at ones, would need another option.
+- **Does it matter why a frame was rejected?** Here `:outside_frame` means that a pattern was trapped and no place in the frame fits it, even if no place outside would either. Telling those apart would take more arithmetic for each such frame.
 
 ## Rules that must always hold
 1. One burst that's no longer than I designed for is always mended, wherever it falls, even in the check bits.

@@ -43,7 +43,11 @@ demo/ simulates a night in the shed, and charts its bursts. Build and run it wit
 
 A code also tells you its `frame_bits()`, `frame_bytes()`, `data_bits()`, `data_bytes()`, `check_bits()`, `burst_bits()` and `polynomials()`.
 
-**A longer burst, or two in one frame, can be mistaken for a short one and mended wrongly.** That's so of any such code, and designing for longer bursts makes it rarer. Of 128-bit frames of pure noise, about 1 in 4 got through a code for bursts of 4 bits, 1 in 500 for 8 bits, and 1 in 120,000 for 12. A frame of all zeros is valid, so put something that's never 0 in your data if a dead wire has to be noticed.
+**A longer burst, or two in one frame, can be mistaken for a short one and mended wrongly.** That's so of any such code, and designing for much longer bursts makes it rarer, though one bit longer may not. Of 128-bit frames of pure noise, about 1 in 4 get through a code for bursts of 4 bits, 1 in 540 for 8 bits, and 1 in 140,000 for 12.
+
+**A dead wire can pass for a frame.** All zeros is always valid, and some codes mend all ones into a valid frame, as `Code.new(96, 8)` does. To notice both, reject data that's all zeros, and data that's all ones apart from one short burst.
+
+**Another device has to share more than the polynomials.** The check bits here are the plain remainder. If a device inverts them, as GSM does, invert them yourself after `seal` and before `mend`.
 
 ## How it works
 A sealed frame is a multiple of x^c + 1 (the ring) and of an irreducible polynomial (the field). One pass gives both remainders.
@@ -67,7 +71,7 @@ These hold for every code that setup accepts, in both bit orders. The claims are
 5. A new tally's counts are all 0. Each call of `mend` adds one, under clean, rejected or its burst's length, and changes no other count. `mended()` and `frames()` are the sums of those counts.
 6. No call panics or loops forever, unless a tally reaches 2^63 frames. That's the one `panic` that `stet add` mentions. `seal` and `mend` never allocate.
 
-Nothing is proved about how long a call takes, or how often damage beyond the design is mended wrongly. It's for the caller to give `tally.bursts` a length from 1 to 32.
+Nothing is proved about how long a call takes, or how often damage beyond the design is mended wrongly. It's for the caller to give `tally.bursts` a length from 1 to 32, and any other panics.
 
 The proofs compare the code with a plain shift register that takes one bit at a time. That's defined in src/algebra.stet and src/wire.stet, and the lemmas are in src/proofs/.
 
