@@ -1,12 +1,7 @@
 # Notes
 
 ## Open questions about the spec
-- **Does a frame's length include its check bits?** Here it does. It's counted in bits, as a burst is.
-- **Who chooses the polynomials?** The package does, unless the caller names them to match an existing device. Either way, a frame that's too long for them is refused.
-- **How long is "a short run"?** Up to 32 bits, so that each remainder fits in one machine word.
-- **Should a dead wire be rejected?** Here it isn't: all zeros is a valid frame, and some codes mend all ones into one. Adding a constant to the check bits could reject both, but would change the wire format.
-- **Is there an existing device to match?** Only its polynomials and bit order can be set. One that inverts its check bits, or starts its register at ones, would need another option.
-- **Does it matter why a frame was rejected?** Here `:outside_frame` means that a pattern was trapped and no place in the frame fits it, even if no place outside would either. Telling those apart would take more arithmetic for each such frame.
+None.
 
 ## Rules that must always hold
 1. One burst that's no longer than I designed for is always mended, wherever it falls, even in the check bits.
@@ -15,8 +10,13 @@
 4. I can't set up a code that breaks rule 1: a frame that's too long for its polynomials is refused, and so are polynomials that aren't a Fire code for my burst length.
 5. The tally counts each frame once, and a mended one under the length of its burst.
 6. Nothing that arrives on the wire can crash or hang the receiver.
+7. When I ask for dead wires to be rejected, all zeros and all ones never come back as a clean or a mended frame.
+8. A frame that I sealed is never taken for a dead wire, whatever its data, even after one burst within the designed length.
 
 ## Other rules
+- A frame's length includes its check bits. It's counted in bits, as a burst is.
+- A designed burst is up to 32 bits long, so that each remainder fits in one machine word.
+- The package chooses the polynomials, unless the caller names them. Either way, a frame that's too long for them is refused.
 - The package chooses x^(2b - 1) + 1 for bursts of b bits, and the lowest primitive polynomial of the least degree that covers the frame. Both ends choose separately, so that choice is part of the wire format.
 - A caller's own polynomials can have a ring of up to 63 bits and a field of degree up to 32. The field's needn't be primitive.
 - A frame with no room for a data bit is refused at setup. So are polynomials whose check bits fill their longest frame, as `:no_room_for_data`.
@@ -24,4 +24,34 @@
 - A frame needn't be whole bytes. The spare bits of its last byte are ignored, and left alone.
 - A burst's length runs from its first bad bit to its last, and the bits between may be good.
 - A burst that wraps from the end of a frame to its start falls outside the frame.
-- A frame of the wrong size is tallied as rejected.
+- A frame of the wrong size is tallied as rejected, and so is a dead wire.
+- With `reject_dead_wire`, a frame fails with `:dead_wire` just if its bits are all 0 or all 1, whatever its spare bits are. `:wrong_size` comes first.
+- If only one end has `reject_dead_wire`, and their polynomials are the same, every undamaged frame is rejected, even if they were designed for different bursts.
+- `reject_dead_wire` costs no data bits. With it, a ring of 1 bit covers a frame one bit shorter, and the package's choice and the lengths that refusals name follow that limit.
+
+### How the check bits are made
+This is the wire format, so it can never change. Polynomials are over GF(2), and in hex, bit i is the coefficient of x^i. A frame of n bits is a polynomial whose first bit on the wire is the coefficient of x^(n - 1). The ring is x^c + 1, the field is p, of degree m, and the check bits are the frame's last c + m.
+
+Without `reject_dead_wire`, the check bits are the plain remainder: set them to 0, and divide the frame by (x^c + 1)p. With it, they're that remainder XOR a constant K, which depends only on n, c and p:
+- Divide the frame of n ones by x^c + 1, which leaves A, and by p, which leaves B.
+- Take R and F from the first row that fits.
+
+  | A | B | R | F |
+  |-|-|-|-|
+  | 0 | 1 | 0 | x |
+  | 0 | any | 0 | 1 |
+  | 1 | 0 | x | 0 |
+  | any | 0 | 1 | 0 |
+  | any | any | A | 0 |
+
+- K is the one polynomial of degree below c + m that leaves R when it's divided by x^c + 1, and F when it's divided by p. So K = R + (x^c + 1)Q, where Q is (R + F)(x^c + 1)^(2^m - 2) modulo p.
+
+Data of all zeros has K for its check bits. Here's a code for each row, to check another sender by:
+
+| n | c | p | A | B | K |
+|-|-|-|-|-|-|
+| 8 | 4 | 0xB | 0 | 1 | 0x33 |
+| 120 | 15 | 0x11D | 0 | 0x16 | 0x45008A |
+| 21 | 5 | 0xB | 1 | 0 | 0xC4 |
+| 35 | 5 | 0xB | 0x1F | 0 | 0x62 |
+| 96 | 15 | 0x11D | 0x3F | 0x48 | 0x368052 |
