@@ -72,9 +72,10 @@ pub fn Code.new(
   polynomials: Polynomials? = none,
   order: BitOrder = :high_first,
 ) -> Code fails SetupError {
-  spec wanted = polynomials else design.choice(frame_bits, burst_bits)
+  spec wanted = polynomials else design.choice(frame_bits, burst_bits, false)
 
-  claim succeeds == (wanted is some(pair) and design.is_fire_code(frame_bits, burst_bits, pair))
+  claim succeeds
+    == (wanted is some(pair) and design.is_fire_code(frame_bits, burst_bits, pair, false))
 
   // The code is the one that was asked for.
   claim if succeeds {
@@ -92,11 +93,11 @@ pub fn Code.new(
 
   // A caller who takes a refusal's advice on the frame's length isn't refused again.
   claim if polynomials is some(pair) and fails :frame_too_short(least) {
-    design.is_fire_code(least, burst_bits, pair)
+    design.is_fire_code(least, burst_bits, pair, false)
   }
 
   claim if polynomials is some(pair) and fails :frame_too_long(most) {
-    design.is_fire_code(most, burst_bits, pair)
+    design.is_fire_code(most, burst_bits, pair, false)
   }
 
   claim never panics

@@ -55,6 +55,7 @@ pub type Design {
   pub readonly burst_bits: BurstBits,
   pub readonly ring_bits: RingBits,
   pub readonly field: gf2.Modulus,
+  pub readonly reject_dead_wire: Bool,
 }
   claim @burst_bits <= gf2.degree(@field), @ring_bits + gf2.degree(@field) < @frame_bits
   claim 2 * @burst_bits - 1 <= @ring_bits, @frame_bits < max_ring_bits << gf2.max_degree
@@ -76,8 +77,13 @@ pub fn Design.polynomials(self) -> Polynomials {
 
 pub fn Design.check_bits(self) -> Size { @ring_bits + gf2.degree(@field) }
 
-pub fn check(frame_bits: Int, burst_bits: Int, polynomials: Polynomials) -> Design {
-  claim succeeds == is_fire_code(frame_bits, burst_bits, polynomials)
+pub fn check(
+  frame_bits: Int,
+  burst_bits: Int,
+  polynomials: Polynomials,
+  reject_dead_wire: Bool = false,
+) -> Design {
+  claim succeeds == is_fire_code(frame_bits, burst_bits, polynomials, reject_dead_wire)
   claim if succeeds {
     result.frame_bits == frame_bits and result.burst_bits == burst_bits
   }
@@ -88,14 +94,14 @@ pub fn check(frame_bits: Int, burst_bits: Int, polynomials: Polynomials) -> Desi
   // A refusal that blames the frame's length names the nearest one that's accepted.
   claim if fails SetupError.frame_too_short(least) {
     frame_bits < least
-      and is_fire_code(least, burst_bits, polynomials)
-      and not is_fire_code(least - 1, burst_bits, polynomials)
+      and is_fire_code(least, burst_bits, polynomials, reject_dead_wire)
+      and not is_fire_code(least - 1, burst_bits, polynomials, reject_dead_wire)
   }
 
   claim if fails SetupError.frame_too_long(most) {
     frame_bits > most
-      and is_fire_code(most, burst_bits, polynomials)
-      and not is_fire_code(most + 1, burst_bits, polynomials)
+      and is_fire_code(most, burst_bits, polynomials, reject_dead_wire)
+      and not is_fire_code(most + 1, burst_bits, polynomials, reject_dead_wire)
   }
 
   Polynomials { ring_bits, field } = polynomials
@@ -110,36 +116,44 @@ pub fn check(frame_bits: Int, burst_bits: Int, polynomials: Polynomials) -> Desi
   period = gf2.period(field) else fail SetupError.field_has_factors
   if ring_bits % period == 0 { fail SetupError.field_divides_ring }
 
-  longest = longest_frame(ring_bits, period)
+  longest = longest_frame(ring_bits, period, reject_dead_wire)
   if longest <= ring_bits + degree { fail SetupError.no_room_for_data }
   if frame_bits > longest { fail SetupError.frame_too_long(longest) }
   if frame_bits <= ring_bits + degree { fail SetupError.frame_too_short(ring_bits + degree + 1) }
 
   proof fitting_frame_never_repeats(frame_bits, ring_bits, period, field)
-  Design { frame_bits, burst_bits, ring_bits, field }
+  Design { frame_bits, burst_bits, ring_bits, field, reject_dead_wire }
 }
 
 // The conditions of Fire's theorem, this package's limits, and room for one bit of data.
-pub spec fn is_fire_code(frame_bits: Int, burst_bits: Int, polynomials: Polynomials) -> Bool {
+pub spec fn is_fire_code(
+  frame_bits: Int,
+  burst_bits: Int,
+  polynomials: Polynomials,
+  reject_dead_wire: Bool,
+) -> Bool {
   Polynomials { ring_bits, field } = polynomials
   1 <= burst_bits <= gf2.degree(field) <= 32
     and 2 * burst_bits - 1 <= ring_bits <= 63
     and gf2.period(field) is some(period)
     and ring_bits % period != 0
     and ring_bits + gf2.degree(field) < frame_bits <= ring_bits * (period / period.gcd(ring_bits))
+    and not (reject_dead_wire and ring_bits == 1 and frame_bits == period)
 }
 
 // Takes the shortest ring, and the lowest primitive polynomial that's enough for the frame.
 // A sender and a receiver choose separately, so changing this would change the wire format.
-pub fn choose(frame_bits: Int, burst_bits: Int) -> Design {
+pub fn choose(frame_bits: Int, burst_bits: Int, reject_dead_wire: Bool = false) -> Design {
   claim succeeds
-    == (choice(frame_bits, burst_bits) is some(chosen)
-      and is_fire_code(frame_bits, burst_bits, chosen))
+    == (choice(frame_bits, burst_bits, reject_dead_wire) is some(chosen)
+      and is_fire_code(frame_bits, burst_bits, chosen, reject_dead_wire))
   claim if succeeds {
     result.frame_bits == frame_bits and result.burst_bits == burst_bits
   }
 
-  claim if succeeds { choice(frame_bits, burst_bits) == result.polynomials() }
+  claim if succeeds {
+    choice(frame_bits, burst_bits, reject_dead_wire) == result.polynomials()
+  }
 
   if not 1 <= burst_bits <= max_burst_bits { fail SetupError.burst_out_of_range }
   ring_bits = 2 * burst_bits - 1
@@ -148,14 +162,14 @@ pub fn choose(frame_bits: Int, burst_bits: Int) -> Design {
   // covers no more than its own check bits is no use, as happens if its period divides that length.
   var longest_seen = 0
   for degree in burst_bits..=gf2.max_degree {
-    invariant least_degree(frame_bits, ring_bits, degree)
-      == least_degree(frame_bits, ring_bits, burst_bits)
+    invariant least_degree(frame_bits, ring_bits, degree, reject_dead_wire)
+      == least_degree(frame_bits, ring_bits, burst_bits, reject_dead_wire)
 
     period = (1 << degree) - 1
-    longest = longest_frame(ring_bits, period)
+    longest = longest_frame(ring_bits, period, reject_dead_wire)
     if ring_bits + degree < longest and frame_bits <= longest {
       field = gf2.lowest_primitive(degree)
-      return check(frame_bits, burst_bits, Polynomials { ring_bits, field })
+      return check(frame_bits, burst_bits, Polynomials { ring_bits, field }, reject_dead_wire)
     }
 
     longest_seen = max(longest_seen, longest)
@@ -166,31 +180,39 @@ pub fn choose(frame_bits: Int, burst_bits: Int) -> Design {
 
 // The least degree, of `from` or more, whose primitive polynomials cover both this frame and one
 // with a bit of data.
-pub spec fn least_degree(frame_bits: Int, ring_bits: RingBits, from: Int) -> Int? {
+pub spec fn least_degree(
+  frame_bits: Int,
+  ring_bits: RingBits,
+  from: Int,
+  reject_dead_wire: Bool,
+) -> Int? {
   require from >= 1
   decreases 33 - from
   claim if result is some(degree) { from <= degree <= 32 }
 
   if from > 32 { return none }
   period = (1 << from) - 1
-  if max(frame_bits, ring_bits + from + 1) <= ring_bits * (period / period.gcd(ring_bits)) {
+  longest = ring_bits * (period / period.gcd(ring_bits)) - Int(reject_dead_wire and ring_bits == 1)
+  if max(frame_bits, ring_bits + from + 1) <= longest {
     from
   } else {
-    least_degree(frame_bits, ring_bits, from + 1)
+    least_degree(frame_bits, ring_bits, from + 1, reject_dead_wire)
   }
 }
 
-pub spec fn choice(frame_bits: Int, burst_bits: Int) -> Polynomials? {
+pub spec fn choice(frame_bits: Int, burst_bits: Int, reject_dead_wire: Bool) -> Polynomials? {
   if not 1 <= burst_bits <= 32 { return none }
   ring_bits = 2 * burst_bits - 1
-  degree = least_degree(frame_bits, ring_bits, burst_bits) else return none
+  degree = least_degree(frame_bits, ring_bits, burst_bits, reject_dead_wire) else return none
   Polynomials { ring_bits, field: gf2.lowest_primitive(degree) }
 }
 
 // Both remainders repeat after the least common multiple of their periods.
-fn longest_frame(ring_bits: RingBits, period: Size) -> Size {
-  require period < 1 << gf2.max_degree
+fn longest_frame(ring_bits: RingBits, period: Size, reject_dead_wire: Bool) -> Size {
+  require 1 <= period < 1 << gf2.max_degree
   claim result < max_ring_bits << gf2.max_degree
 
+  // At full length, all zeros or all ones would be one bad bit away from a sealed frame.
+  if reject_dead_wire and ring_bits == 1 { return period - 1 }
   ring_bits * (period / period.gcd(ring_bits))
 }

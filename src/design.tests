@@ -120,3 +120,31 @@ test "a choice is only ever refused for its frame length" (frame_bits: Int, burs
 
   expect design.frame_bits == frame_bits and design.burst_bits == burst_bits
 }
+
+test "to reject dead wires, a ring of 1 bit covers one bit less" {
+  polynomials = Polynomials { ring_bits: 1, field: 0x83 }
+  expect check(each(127, 128), 1, polynomials, reject_dead_wire: true) fails :frame_too_long(126)
+  expect check(126, 1, polynomials, reject_dead_wire: true).frame_bits == 126
+  expect check(127, 1, polynomials).frame_bits == 127
+}
+
+test "to reject dead wires, the choice for bursts of 1 bit takes each degree one bit sooner" {
+  degree = each(3..32)
+  full = (1 << degree) - 1
+  expect choose(full - 1, 1, reject_dead_wire: true).field == gf2.lowest_primitive(degree)
+  expect choose(full, 1, reject_dead_wire: true).field == gf2.lowest_primitive(degree + 1)
+}
+
+test "to reject dead wires, bursts of 1 bit are told of frame lengths that are accepted" {
+  most = (1 << 32) - 2
+  expect choose(most + 1, 1, reject_dead_wire: true) fails :frame_too_long(most)
+  expect choose(most, 1, reject_dead_wire: true).check_bits() == 33
+  expect choose(each(0..5), 1, reject_dead_wire: true) fails :frame_too_short(5)
+  expect choose(5, 1, reject_dead_wire: true).check_bits() == 4
+}
+
+test "rejecting dead wires doesn't shorten the frame of a longer ring" {
+  polynomials = Polynomials { ring_bits: 2, field: 0x83 }
+  expect check(254, 1, polynomials, reject_dead_wire: true).frame_bits == 254
+  expect check(255, 1, polynomials, reject_dead_wire: true) fails :frame_too_long(254)
+}
