@@ -132,6 +132,11 @@ pub fn Field.divider(self, divisor: u32) -> Multiplier {
   Multiplier.new(inverse, @modulus)
 }
 
+// Returns the remainder of a frame that's all ones, which is (x^frame_bits + 1) / (x + 1).
+pub fn Field.remainder_of_ones(self, frame_bits: Size) -> u32 {
+  gf2.remainder(@quotient(gf2.power_of_x(frame_bits, @modulus) ^ 1, 0b11), @modulus)
+}
+
 fn Field.quotient(self, dividend: u32, divisor: u32) -> u64 {
   proved require is_reduced(dividend, @modulus), is_reduced(divisor, @modulus), divisor != 0
   claim times(divisor, reduced(result, @modulus), @modulus) == dividend

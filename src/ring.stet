@@ -47,6 +47,14 @@ pub fn Ring.remainder(self, register: u64) -> u64 {
   rest
 }
 
+// Returns the remainder of a frame that's all ones. Each two turns of the ring cancel.
+pub fn Ring.remainder_of_ones(self, frame_bits: Size) -> u64 {
+  var register = u64(0)
+  for _count in 0..frame_bits % (2 * @bits) { register = @remainder((register << 1) | 1) }
+
+  register
+}
+
 // A burst's pattern, whose lowest bit is 1, and the power of x that the bit stands at modulo c.
 pub data Trapped { pattern: u32, offset: Size }
 

@@ -1,0 +1,26 @@
+// Chooses the remainders that a sealed frame leaves, so that a dead wire can't pass for one.
+//
+// A burst that's short enough to mend changes both remainders. So a frame that differs from the
+// mark in just one of them is neither clean nor one burst from clean. The mark makes that so of all
+// zeros, and of all ones.
+
+import ./field { Field }
+import ./ring { Ring }
+
+pub data Mark { ring: u64, field: u32 }
+
+// The mark of a code that doesn't reject dead wires, and the remainders of a frame of zeros.
+pub const plain = Mark { ring: 0, field: 0 }
+
+// This is part of the wire format, as NOTES.md gives it, so it can never change.
+pub fn against_dead_wire(frame_bits: Size, ring: Ring, field: Field) -> Mark {
+  apart_from_ones(ring.remainder_of_ones(frame_bits), field.remainder_of_ones(frame_bits))
+}
+
+table apart_from_ones(ring: u64, field: u32) -> Mark {
+  0 | 1 => Mark { ring: 0, field: 0b10 }
+  0 | _ => Mark { ring: 0, field: 1 }
+  1 | 0 => Mark { ring: 0b10, field: 0 }
+  _ | 0 => Mark { ring: 1, field: 0 }
+  _ | _ => Mark { ring, field: 0 }
+}
