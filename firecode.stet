@@ -2,7 +2,8 @@
 //
 // A frame is its data and then its check bits. Read as a polynomial whose highest term is sent
 // first, a sealed frame is a multiple of both x^c + 1 (the ring) and an irreducible polynomial (the
-// field). So the two remainders of a damaged frame depend only on the damage.
+// field). So the two remainders of a damaged frame depend only on the damage. To reject dead
+// wires, it leaves a fixed pair of remainders instead (the mark), which the receiver takes off.
 
 pub module
 
@@ -16,6 +17,7 @@ import ./src/design { Design }
 import ./src/field { Field, Multiplier, residue_of }
 import ./src/gf2
 import ./src/logarithm { Logarithms }
+import ./src/mark as marks { Mark }
 import ./src/ring { Ring, Trapped, only_one_burst_explains, turns_change_nothing }
 import ./src/tally as counts
 import ./src/wire
@@ -52,6 +54,8 @@ pub type Code {
   field: Field,
   ring_divider: Multiplier,  // Divides a residue by that of x^c + 1.
   turns: Logarithms,         // To the base x^c, which is one whole turn of the ring.
+  mark: Mark,
+  mark_residue: u32,
 }
   claim @ring.bits == @design.ring_bits, @field.modulus == @design.field
   claim @turns.base_exponent == @ring.bits, @turns.modulus == @field.modulus
@@ -66,16 +70,19 @@ type Remainders { ring: u64, residue: u32 }
 
 // Builds a code for frames of `frame_bits`, including the check bits, that mends any one burst of
 // up to `burst_bits`. Leave out `polynomials` unless you have to match another device.
+// With `reject_dead_wire`, which both ends need, all zeros and all ones never pass for a frame.
 pub fn Code.new(
   frame_bits: Int,
   burst_bits: Int,
   polynomials: Polynomials? = none,
   order: BitOrder = :high_first,
+  reject_dead_wire: Bool = false,
 ) -> Code fails SetupError {
-  spec wanted = polynomials else design.choice(frame_bits, burst_bits, false)
+  spec wanted = polynomials else design.choice(frame_bits, burst_bits, reject_dead_wire)
 
   claim succeeds
-    == (wanted is some(pair) and design.is_fire_code(frame_bits, burst_bits, pair, false))
+    == (wanted is some(pair)
+      and design.is_fire_code(frame_bits, burst_bits, pair, reject_dead_wire))
 
   // The code is the one that was asked for.
   claim if succeeds {
@@ -93,30 +100,39 @@ pub fn Code.new(
 
   // A caller who takes a refusal's advice on the frame's length isn't refused again.
   claim if polynomials is some(pair) and fails :frame_too_short(least) {
-    design.is_fire_code(least, burst_bits, pair, false)
+    design.is_fire_code(least, burst_bits, pair, reject_dead_wire)
   }
 
   claim if polynomials is some(pair) and fails :frame_too_long(most) {
-    design.is_fire_code(most, burst_bits, pair, false)
+    design.is_fire_code(most, burst_bits, pair, reject_dead_wire)
   }
 
   claim never panics
   claim terminates
 
   checked = match polynomials {
-    some(given) => design.check(frame_bits, burst_bits, given)
-    none => design.choose(frame_bits, burst_bits)
+    some(given) => design.check(frame_bits, burst_bits, given, reject_dead_wire)
+    none => design.choose(frame_bits, burst_bits, reject_dead_wire)
   }
 
+  ring = Ring.new(checked.ring_bits)
   field = Field.new(checked.field)
+  mark = if reject_dead_wire {
+    marks.against_dead_wire(checked.frame_bits, ring, field)
+  } else {
+    marks.plain
+  }
+
   proof ring_has_an_inverse(checked)
   Code {
     design: checked,
     order,
-    ring: Ring.new(checked.ring_bits),
+    ring,
     field,
     ring_divider: field.divider(field.residue((u64(1) << checked.ring_bits) | 1)),
     turns: Logarithms.new(field, checked.ring_bits),
+    mark,
+    mark_residue: field.residue(mark.field),
   }
 }
 
@@ -330,7 +346,7 @@ pub spec fn Code.differ_by(self, a: [u8], b: [u8], burst: Burst) -> Bool {
   @covers(burst) and wire.differ_by(a, b, burst.pattern, burst.start + burst.length - 1, @order)
 }
 
-// Runs the frame through both registers in one pass, a word at a time.
+// Runs the frame through both registers in one pass, a word at a time, and takes off the mark.
 simd fn Code.remainders(self, frame: [u8]) -> Remainders {
   require frame.size == @frame_bytes()
   claim result.ring == @remainder_by(frame, @ring.modulus())
@@ -374,5 +390,8 @@ simd fn Code.remainders(self, frame: [u8]) -> Remainders {
 
   // Whether or not there was a partial word, the whole frame has now gone in.
   prove reduced(word ^ u64(residue), @field.modulus) == @remainder_by(frame, @field.modulus)
-  Remainders { ring: @ring.remainder(ring), residue: @field.residue(word, residue) }
+  Remainders {
+    ring: @ring.remainder(ring) ^ @mark.ring,
+    residue: @field.residue(word, residue) ^ @mark_residue,
+  }
 }

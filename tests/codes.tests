@@ -8,14 +8,22 @@ import ./plain
 pub const gsm = Polynomials { ring_bits: 23, field: 0x2_0009 }
 
 // Draws a code with any ring that's allowed, and any irreducible polynomial, primitive or not.
-pub fn random_code(edit rng: random.Rng, max_burst_bits: Int, max_frame_bits: Int) -> Code {
+pub fn random_code(
+  edit rng: random.Rng,
+  max_burst_bits: Int,
+  max_frame_bits: Int,
+  reject_dead_wire: Bool = false,
+) -> Code {
   burst_bits = 1 + rng.below(max_burst_bits)
   loop {
     ring_bits = 2 * burst_bits - 1 + excess(edit rng, 64 - 2 * burst_bits)
     degree = burst_bits + excess(edit rng, 32 - burst_bits)
     field = u64((1 << degree) | rng.below(1 << degree) | 1)
     frame_bits = 1 + rng.below(max_frame_bits)
-    return Code.new(frame_bits, burst_bits, Polynomials { ring_bits, field }) catch _ { continue }
+    polynomials = Polynomials { ring_bits, field }
+    return Code.new(frame_bits, burst_bits, polynomials, :high_first, reject_dead_wire) catch _ {
+      continue
+    }
   }
 }
 

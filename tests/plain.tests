@@ -34,3 +34,29 @@ pub fn flip(edit bytes: [u8], start: Int, pattern: u32) {
 pub fn seal(data: [Bool], divisor: [Bool]) -> List<Bool> {
   data + remainder(data + List.filled(divisor.size - 1, false), divisor)
 }
+
+// Returns a frame's remainders by the ring and by the field, as numbers.
+pub fn remainders(bits: [Bool], ring_bits: Int, field: u64) -> (Int, Int) {
+  field_terms = field.to_radix(2).bytes.map(digit => digit == '1')
+  (number(remainder(bits, generator(ring_bits, 1))), number(remainder(bits, field_terms)))
+}
+
+pub fn number(bits: [Bool]) -> Int {
+  var total = 0
+  for bit in bits { total = 2 * total + Int(bit) }
+  total
+}
+
+// R and F, from A and B, as NOTES.md gives them for a code that rejects dead wires.
+pub fn sealed_remainders(frame_bits: Int, ring_bits: Int, field: u64) -> (Int, Int) {
+  (a, b) = remainders(List.filled(frame_bits, true), ring_bits, field)
+  if a == 0 {
+    return (0, if b == 1 { 2 } else { 1 })
+  }
+
+  if b == 0 {
+    return (if a == 1 { 2 } else { 1 }, 0)
+  }
+
+  (a, 0)
+}
