@@ -28,7 +28,7 @@ pub type Polynomials = design.Polynomials
 pub type SetupError = design.SetupError
 pub type Tally = counts.Tally
 
-pub type FrameError = wrong_size | not_a_burst | outside_frame
+pub type FrameError = wrong_size | not_a_burst | outside_frame | dead_wire
 
 FrameError is Shown {
   fn text(self) -> Text {
@@ -36,6 +36,7 @@ FrameError is Shown {
       :wrong_size => "the frame has the wrong number of bytes"
       :not_a_burst => "the damage isn't a single burst that's short enough to mend"
       :outside_frame => "the damage looks like a burst, but not one that lies inside the frame"
+      :dead_wire => "the frame is all zeros or all ones, as from a cut or shorted wire"
     }
   }
 }
@@ -282,8 +283,13 @@ pub fn Code.locate(self, frame: [u8]) -> Burst? fails FrameError {
 
   if found.ring == 0 and found.residue == 0 { return none }
 
-  // A burst that's short enough can't be a multiple of either polynomial.
-  if found.residue == 0 { fail :not_a_burst }
+  // A burst that's short enough can't be a multiple of either polynomial. The mark makes a dead
+  // wire look like one that is, so no frame that can be mended has to be read again.
+  if found.ring == 0 or found.residue == 0 {
+    if @design.reject_dead_wire and wire.is_dead(frame, @frame_bits(), @order) { fail :dead_wire }
+    fail :not_a_burst
+  }
+
   trapped = @ring.trap(found.ring, @design.burst_bits) else fail :not_a_burst
   Trapped { pattern, offset } = trapped
   length = u64(pattern).bit_width()

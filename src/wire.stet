@@ -98,6 +98,21 @@ pub fn first_bits(frame: [u8], byte: Size, count: Int, order: BitOrder) -> u64 {
   word
 }
 
+// Whether a frame's first bits are all 0 or all 1.
+pub fn is_dead(frame: [u8], count: Size, order: BitOrder) -> Bool {
+  require count <= 8 * frame.size
+
+  repeats(frame, 0, count, order) or repeats(frame, 0xff, count, order)
+}
+
+fn repeats(frame: [u8], level: u8, count: Size, order: BitOrder) -> Bool {
+  require count <= 8 * frame.size
+
+  (bytes, odd_bits) = (count / 8, count % 8)
+  frame[..bytes].all(byte => byte == level)
+    and (odd_bits == 0 or in_memory_order(frame[bytes] ^ level, order) >> (8 - odd_bits) == 0)
+}
+
 // Flips the bits of a pattern whose lowest bit is at the position `last`.
 pub fn flip(edit frame: [u8], pattern: u64, last: Size, order: BitOrder) {
   require last < 8 * frame.size, pattern.bit_width() <= last + 1

@@ -1,4 +1,5 @@
-// Mends bursts at the ends and the middle of frames that are as long as their polynomials allow.
+// Mends bursts at the ends and the middle of frames that are as long as their polynomials allow,
+// and rejects dead wires of those lengths.
 
 import firecode { Burst, Code, Polynomials, Tally }
 
@@ -19,9 +20,26 @@ fn try_code(code: Code) {
   }
 }
 
+fn try_dead_wire(code: Code, level: u8) {
+  _ = code.locate(List.filled(code.frame_bytes(), level)) catch :dead_wire { return }
+  panic("a dead wire passed for a frame of {code.frame_bits()} bits")
+}
+
 fn main() {
-  try_code(Code.new(3_014_633, 12, Polynomials { ring_bits: 23, field: 0x2_0009 }))
-  try_code(Code.new(31 * ((1 << 16) - 1), 16))
-  try_code(Code.new(47 * ((1 << 24) - 1), 24))
-  try_code(Code.new((1 << 24) - 1, 1))
+  gsm = Polynomials { ring_bits: 23, field: 0x2_0009 }
+  for reject_dead_wire in [false, true] {
+    codes = [
+      Code.new(3_014_633, 12, gsm, :high_first, reject_dead_wire),
+      Code.new(31 * ((1 << 16) - 1), 16, none, :high_first, reject_dead_wire),
+      Code.new(47 * ((1 << 24) - 1), 24, none, :high_first, reject_dead_wire),
+      Code.new((1 << 24) - 1 - Int(reject_dead_wire), 1, none, :high_first, reject_dead_wire),
+    ]
+    for code in codes {
+      try_code(code)
+      if reject_dead_wire {
+        try_dead_wire(code, 0)
+        try_dead_wire(code, 0xff)
+      }
+    }
+  }
 }

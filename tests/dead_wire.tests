@@ -1,6 +1,6 @@
 import firecode { BitOrder, Code, Polynomials, Tally }
 import random
-import ./codes { damaged, every_burst, gsm, random_burst, random_code, random_frame }
+import ./codes { damaged, every_burst, gsm, random_burst, random_code }
 import ./plain
 
 // Turns bytes whose high bit is sent first into those that put the same bits on the wire, or back.
@@ -41,7 +41,7 @@ test "under any polynomials, sealing follows NOTES.md, and a burst is mended" (s
   expect frame == sent
 }
 
-test "data of all zeros or all ones is kept, reads as clean, and is mended after every burst" {
+test "all zeros or all ones is a dead wire until it's sealed, and then every burst is mended" {
   order = each(BitOrder.all)
   (code, data_bits, check_bits) = each(
     (Code.new(96, 8, none, order, reject_dead_wire: true), 73, 23),
@@ -54,6 +54,7 @@ test "data of all zeros or all ones is kept, reads as clean, and is mended after
 
   level = each(u8(0), u8(0xff))
   var sent = List.filled(code.frame_bytes(), level), tally = Tally.new()
+  expect code.locate(sent) fails :dead_wire
   code.seal(edit sent)
   on_wire = in_order(sent, order)
   expect plain.bits_of(on_wire)[..data_bits] == List.filled(data_bits, level != 0)
@@ -109,8 +110,70 @@ test "if only one end has it, any frame is rejected, whatever their burst length
       break
     }
 
-    expect without.locate(random_frame(edit rng, rejecting)) fails :not_a_burst
-    frame = random_frame(edit rng, without)
-    expect rejecting.locate(frame) fails :not_a_burst
+    var frame = rng.bytes(without.frame_bytes())
+    if rng.chance(0.25) { frame.fill(0) }
+    rejecting.seal(edit frame)
+    expect without.locate(frame) fails :not_a_burst
+
+    without.seal(edit frame)
+    if plain.is_dead(plain.bits_of(frame)[..without.frame_bits()]) {
+      expect rejecting.locate(frame) fails :dead_wire
+    } else {
+      expect rejecting.locate(frame) fails :not_a_burst
+    }
   }
+}
+
+test "a dead wire is left as it came and tallied as rejected, and a wrong size comes first" {
+  code = Code.new(96, 8, order: each(BitOrder.all), reject_dead_wire: true)
+  var tally = Tally.new()
+  for level in [u8(0), 0xff] {
+    var frame = List.filled(12, level)
+    expect code.mend(edit frame, edit tally) fails :dead_wire
+    expect frame == List.filled(12, level)
+  }
+
+  var short = List.filled(11, u8(0))
+  expect code.mend(edit short, edit tally) fails :wrong_size
+  expect (tally.rejected, tally.clean, tally.mended()) == (3, 0, 0)
+}
+
+test "spare bits don't hide a dead wire" {
+  (order, level, last) = each(
+    (BitOrder.high_first, u8(0), u8(0x0f)),
+    (BitOrder.high_first, u8(0xff), u8(0xf0)),
+    (BitOrder.low_first, u8(0), u8(0xf0)),
+    (BitOrder.low_first, u8(0xff), u8(0x0f)),
+  )
+  code = Code.new(100, 8, order: order, reject_dead_wire: true)
+  expect code.locate(List.filled(12, level) + [last]) fails :dead_wire
+}
+
+test "of all the buffers that a short code can be given, just the dead ones are called so" {
+  (frame_bits, burst_bits) = each((9, 1), (12, 2), (15, 3), (16, 4))
+  order = each(BitOrder.all)
+  code = Code.new(frame_bits, burst_bits, none, order, reject_dead_wire: true)
+  for bits in 0..1 << 16 {
+    var is_called_dead = false
+    _ = code.locate(in_order(u16(bits).be_bytes(), order)) catch e {
+      is_called_dead = e is :dead_wire
+    }
+
+    sent = bits >> (16 - frame_bits)
+    expect is_called_dead == (sent == 0 or sent == (1 << frame_bits) - 1)
+  }
+}
+
+test "both dead wires are rejected at every frame length" {
+  burst_bits = each(1..=32)
+  for frame_bits in 3 * burst_bits + 2..=300 {
+    code = Code.new(frame_bits, burst_bits, reject_dead_wire: true)
+    for level in [u8(0), 0xff] {
+      expect code.locate(List.filled(code.frame_bytes(), level)) fails :dead_wire
+    }
+  }
+}
+
+test "the longest frame of all is set up without running through it" {
+  expect Code.new(261_993_004_995, 31, reject_dead_wire: true).check_bits() == 93
 }

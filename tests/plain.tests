@@ -60,3 +60,5 @@ pub fn sealed_remainders(frame_bits: Int, ring_bits: Int, field: u64) -> (Int, I
 
   (a, 0)
 }
+
+pub fn is_dead(bits: [Bool]) -> Bool { not (bits.has(true) and bits.has(false)) }
