@@ -167,7 +167,7 @@ pub fn Code.seal(self, edit frame: [u8]) fails FrameError {
 
   // Adding the ring's remainder clears it. Adding a multiple of x^c + 1 then keeps it clear, and
   // one such multiple clears the field's too. Both fit in the check bits.
-  found = @remainders(frame)
+  found = @without_mark(@remainders(frame))
   added = @field.residue(found.ring)
   multiple = u64(@ring_divider.times(found.residue ^ added))
   proof {
@@ -271,7 +271,8 @@ pub fn Code.locate(self, frame: [u8]) -> Burst? fails FrameError {
   claim terminates
 
   if frame.size != @frame_bytes() { fail :wrong_size }
-  found = @remainders(frame)
+  left = @remainders(frame)
+  found = @without_mark(left)
   proof algebra.shift_cancels(@remainder_by(frame, @field.modulus), 0, 64, @field.modulus)
   prove every burst: Burst {
     if @explains(burst, frame) {
@@ -281,7 +282,7 @@ pub fn Code.locate(self, frame: [u8]) -> Burst? fails FrameError {
     burst_shows_in_both(self, burst, frame)
   }
 
-  if found.ring == 0 and found.residue == 0 { return none }
+  if left.ring == @mark.ring and left.residue == @mark_residue { return none }
 
   // A burst that's short enough can't be a multiple of either polynomial. The mark makes a dead
   // wire look like one that is, so no frame that can be mended has to be read again.
@@ -352,7 +353,7 @@ pub spec fn Code.differ_by(self, a: [u8], b: [u8], burst: Burst) -> Bool {
   @covers(burst) and wire.differ_by(a, b, burst.pattern, burst.start + burst.length - 1, @order)
 }
 
-// Runs the frame through both registers in one pass, a word at a time, and takes off the mark.
+// Runs the frame through both registers in one pass, a word at a time.
 simd fn Code.remainders(self, frame: [u8]) -> Remainders {
   require frame.size == @frame_bytes()
   claim result.ring == @remainder_by(frame, @ring.modulus())
@@ -396,8 +397,9 @@ simd fn Code.remainders(self, frame: [u8]) -> Remainders {
 
   // Whether or not there was a partial word, the whole frame has now gone in.
   prove reduced(word ^ u64(residue), @field.modulus) == @remainder_by(frame, @field.modulus)
-  Remainders {
-    ring: @ring.remainder(ring) ^ @mark.ring,
-    residue: @field.residue(word, residue) ^ @mark_residue,
-  }
+  Remainders { ring: @ring.remainder(ring), residue: @field.residue(word, residue) }
+}
+
+fn Code.without_mark(self, left: Remainders) -> Remainders {
+  Remainders { ring: left.ring ^ @mark.ring, residue: left.residue ^ @mark_residue }
 }
