@@ -11,6 +11,7 @@ must only panic explicitly
 must terminate
 
 part src/proofs/scanning, src/proofs/sealing, src/proofs/locating, src/proofs/mending
+part src/proofs/marking
 
 import ./src/algebra { is_reduced, reduced, shifted, times }
 import ./src/design { Design }
@@ -66,6 +67,13 @@ pub type Code {
     @ring_divider.factor,
     @field.modulus,
   ) == 1
+  claim is_reduced(@mark.ring, @ring.modulus()), is_reduced(@mark.field, @field.modulus)
+  claim @mark_residue == residue_of(@mark.field, @field.modulus)
+  claim if @design.reject_dead_wire {
+    @mark.shows_dead_wire(@design.frame_bits, @ring.modulus(), @field.modulus)
+  } else {
+    @mark.ring == 0 and @mark.field == 0
+  }
 
 type Remainders { ring: u64, residue: u32 }
 
@@ -91,6 +99,7 @@ pub fn Code.new(
   }
 
   claim if succeeds { wanted == result.polynomials() and result.order == order }
+  claim if succeeds { result.design.reject_dead_wire == reject_dead_wire }
 
   claim if succeeds and wanted is some(pair) {
     data_bits = frame_bits - pair.ring_bits - gf2.degree(pair.field)
@@ -125,6 +134,7 @@ pub fn Code.new(
   }
 
   proof ring_has_an_inverse(checked)
+  proof algebra.already_reduced(mark.field, field.modulus)
   Code {
     design: checked,
     order,
@@ -168,11 +178,13 @@ pub fn Code.seal(self, edit frame: [u8]) fails FrameError {
   // Adding the ring's remainder clears it. Adding a multiple of x^c + 1 then keeps it clear, and
   // one such multiple clears the field's too. Both fit in the check bits.
   found = @without_mark(@remainders(frame))
+  proof mark_comes_off(self, frame)
+  prove found.ring == @ring_damage(frame)
   added = @field.residue(found.ring)
   multiple = u64(@ring_divider.times(found.residue ^ added))
   proof {
     prove added == residue_of(reduced(found.ring, @field.modulus), @field.modulus)
-    remainder = @remainder_by(frame, @field.modulus)
+    remainder = @field_damage(frame)
     multiple_clears_the_field(self, found.ring, remainder, found.residue ^ added, multiple)
     multiple_clears_the_ring(self, found.ring, multiple)
   }
@@ -184,6 +196,8 @@ pub fn Code.seal(self, edit frame: [u8]) fails FrameError {
   proof {
     flip_adds_to_remainders(self, old frame, halfway, found.ring ^ multiple, 0)
     flip_adds_to_remainders(self, halfway, frame, multiple, @ring.bits)
+    prove @ring_damage(frame) == 0
+    prove @field_damage(frame) == 0
     flip_stays_in_check_bits(self, old frame, old frame, halfway, found.ring ^ multiple, 0)
     flip_stays_in_check_bits(self, old frame, halfway, frame, multiple, @ring.bits)
     data_bytes_are_kept(self, old frame, frame)
@@ -203,6 +217,7 @@ pub fn Code.mend(self, edit frame: [u8], edit tally: Tally) -> Burst? fails Fram
   }
 
   claim (fails :wrong_size) == (frame.size != @frame_bytes())
+  claim (fails :dead_wire) == @is_dead_wire(old frame)
 
   // A sealed frame reads as clean, and no other does.
   claim (succeeds and result is none) == @is_sealed(old frame)
@@ -261,6 +276,7 @@ pub fn Code.mend(self, edit frame: [u8], edit tally: Tally) -> Burst? fails Fram
 // Finds the burst that damaged a frame, or returns none if its check bits are right.
 pub fn Code.locate(self, frame: [u8]) -> Burst? fails FrameError {
   claim (fails :wrong_size) == (frame.size != @frame_bytes())
+  claim (fails :dead_wire) == @is_dead_wire(frame)
   claim (succeeds and result is none) == @is_sealed(frame)
   claim if succeeds and result is some(burst) { @covers(burst) and @explains(burst, frame) }
   claim every burst: Burst {
@@ -273,10 +289,15 @@ pub fn Code.locate(self, frame: [u8]) -> Burst? fails FrameError {
   if frame.size != @frame_bytes() { fail :wrong_size }
   left = @remainders(frame)
   found = @without_mark(left)
-  proof algebra.shift_cancels(@remainder_by(frame, @field.modulus), 0, 64, @field.modulus)
+  proof mark_comes_off(self, frame)
+  prove found.ring == @ring_damage(frame)
+  prove found.residue == residue_of(@field_damage(frame), @field.modulus)
+  proof if @is_dead_wire(frame) { dead_wire_shows_in_one(self, frame) }
   prove every burst: Burst {
     if @explains(burst, frame) {
-      found.residue != 0 and @ring.explains(@as_trapped(burst), found.ring, @design.burst_bits)
+      found.ring != 0
+        and found.residue != 0
+        and @ring.explains(@as_trapped(burst), found.ring, @design.burst_bits)
     }
   } by {
     burst_shows_in_both(self, burst, frame)
@@ -323,11 +344,43 @@ pub fn Code.locate(self, frame: [u8]) -> Burst? fails FrameError {
   located
 }
 
-// Whether a frame has the right size, and is a multiple of both polynomials.
+// Whether a frame has the right size, and leaves the mark's remainders. Unless the code rejects
+// dead wires, that makes it a multiple of both polynomials.
 pub spec fn Code.is_sealed(self, frame: [u8]) -> Bool {
   frame.size == @frame_bytes()
-    and @remainder_by(frame, @ring.modulus()) == 0
-    and @remainder_by(frame, @field.modulus) == 0
+    and @remainder_by(frame, @ring.modulus()) == @mark.ring
+    and @remainder_by(frame, @field.modulus) == @mark.field
+}
+
+// Whether the code rejects dead wires, and this is a frame of the right size from one.
+pub spec fn Code.is_dead_wire(self, frame: [u8]) -> Bool {
+  @design.reject_dead_wire
+    and frame.size == @frame_bytes()
+    and (wire.is_all(frame, 0, @frame_bits(), @order)
+      or wire.is_all(frame, 1, @frame_bits(), @order))
+}
+
+// What's left of each remainder without the mark, which depends only on the damage.
+spec fn Code.ring_damage(self, frame: [u8]) -> u64 {
+  opaque
+
+  claim is_reduced(result, @ring.modulus())
+  claim (result == 0) == (@remainder_by(frame, @ring.modulus()) == @mark.ring)
+
+  proof algebra.sum_is_reduced(@remainder_by(frame, @ring.modulus()), @mark.ring, @ring.modulus())
+
+  @remainder_by(frame, @ring.modulus()) ^ @mark.ring
+}
+
+spec fn Code.field_damage(self, frame: [u8]) -> u64 {
+  opaque
+
+  claim is_reduced(result, @field.modulus)
+  claim (result == 0) == (@remainder_by(frame, @field.modulus) == @mark.field)
+
+  proof algebra.sum_is_reduced(@remainder_by(frame, @field.modulus), @mark.field, @field.modulus)
+
+  @remainder_by(frame, @field.modulus) ^ u64(@mark.field)
 }
 
 spec fn Code.remainder_by(self, frame: [u8], m: u64) -> u64 {

@@ -5,7 +5,7 @@
 // from 1 to 63, so the same words serve for the ring and for the field.
 
 part proofs/products, proofs/factors, proofs/fermat, proofs/irreducible, proofs/periods
-part proofs/conjugates
+part proofs/conjugates, proofs/ones
 
 // Whether `a` has a lower degree than `m`, so that it's a remainder.
 pub spec fn is_reduced(a: u64, m: u64) -> Bool {
@@ -64,6 +64,19 @@ pub spec fn times_low_bit(a: u64, p: u64) -> u64 {
 
 // The remainder of any polynomial.
 pub spec fn reduced(p: u64, m: u64) -> u64 { times(1, p, m) }
+
+// The remainder of a run of ones.
+pub spec fn ones(count: Int, m: u64) -> u64 {
+  opaque
+
+  claim if count == 0 { result == 0 }
+  claim if m >= 2 { is_reduced(result, m) }
+
+  if count <= 0 { return 0 }
+  earlier = times_x(ones(count - 1, m), m)
+  proof sum_is_reduced(earlier, 1, m)
+  earlier ^ 1
+}
 
 // Whether `m` is irreducible: nothing of a lower degree divides it, except 1.
 pub spec fn has_no_factor(m: u64) -> Bool {

@@ -60,6 +60,8 @@ pub type Design {
   claim @burst_bits <= gf2.degree(@field), @ring_bits + gf2.degree(@field) < @frame_bits
   claim 2 * @burst_bits - 1 <= @ring_bits, @frame_bits < max_ring_bits << gf2.max_degree
   claim algebra.is_field(@field), turns_differ(@frame_bits, @ring_bits, @field)
+  claim gf2.degree(@field) >= 2
+  claim if @reject_dead_wire and @ring_bits == 1 { algebra.shifted(1, @frame_bits, @field) != 1 }
 
 // No two bits of a frame leave the same pair of remainders: where the ring has come round to where
 // it began, the field hasn't. A frame that's too long would break this.
@@ -88,6 +90,7 @@ pub fn check(
     result.frame_bits == frame_bits and result.burst_bits == burst_bits
   }
 
+  claim if succeeds { result.reject_dead_wire == reject_dead_wire }
   claim if succeeds { result.polynomials() == polynomials }
   claim if fails SetupError.field_has_factors { not algebra.is_field(polynomials.field) }
 
@@ -122,6 +125,7 @@ pub fn check(
   if frame_bits <= ring_bits + degree { fail SetupError.frame_too_short(ring_bits + degree + 1) }
 
   proof fitting_frame_never_repeats(frame_bits, ring_bits, period, field)
+  proof field_leaves_one(frame_bits, period, field)
   Design { frame_bits, burst_bits, ring_bits, field, reject_dead_wire }
 }
 
@@ -151,6 +155,7 @@ pub fn choose(frame_bits: Int, burst_bits: Int, reject_dead_wire: Bool = false) 
     result.frame_bits == frame_bits and result.burst_bits == burst_bits
   }
 
+  claim if succeeds { result.reject_dead_wire == reject_dead_wire }
   claim if succeeds {
     choice(frame_bits, burst_bits, reject_dead_wire) == result.polynomials()
   }

@@ -5,7 +5,7 @@
 
 part proofs/tables
 
-import ./algebra { is_reduced, reduced, shifted, times }
+import ./algebra { is_reduced, ones, reduced, shifted, times }
 import ./gf2 { Modulus }
 
 pub spec fn residue_of(remainder: u64, m: u64) -> u64 { shifted(remainder, 64, m) }
@@ -134,7 +134,19 @@ pub fn Field.divider(self, divisor: u32) -> Multiplier {
 
 // Returns the remainder of a frame that's all ones, which is (x^frame_bits + 1) / (x + 1).
 pub fn Field.remainder_of_ones(self, frame_bits: Size) -> u32 {
-  gf2.remainder(@quotient(gf2.power_of_x(frame_bits, @modulus) ^ 1, 0b11), @modulus)
+  proved require is_reduced(0b11, @modulus)
+  claim result == ones(frame_bits, @modulus)
+  claim if result == 0 { shifted(1, frame_bits, @modulus) == 1 }
+
+  proof algebra.ones_telescope(frame_bits, @modulus)
+  quotient = @quotient(gf2.power_of_x(frame_bits, @modulus) ^ 1, 0b11)
+  proof {
+    algebra.factor_cancels(0b11, reduced(quotient, @modulus), ones(frame_bits, @modulus), @modulus)
+    algebra.already_reduced(reduced(quotient, @modulus), @modulus)
+    algebra.already_reduced(ones(frame_bits, @modulus), @modulus)
+  }
+
+  gf2.remainder(quotient, @modulus)
 }
 
 fn Field.quotient(self, dividend: u32, divisor: u32) -> u64 {

@@ -4,7 +4,9 @@
 // mark in just one of them is neither clean nor one burst from clean. The mark makes that so of all
 // zeros, and of all ones.
 
+import ./algebra { is_reduced, ones, shifted }
 import ./field { Field }
+import ./gf2
 import ./ring { Ring }
 
 pub data Mark { ring: u64, field: u32 }
@@ -12,8 +14,25 @@ pub data Mark { ring: u64, field: u32 }
 // The mark of a code that doesn't reject dead wires, and the remainders of a frame of zeros.
 pub const plain = Mark { ring: 0, field: 0 }
 
+// Whether all zeros, and all ones, each differ from the mark in just one remainder.
+pub spec fn Mark.shows_dead_wire(self, frame_bits: Int, ring: u64, field: u64) -> Bool {
+  (@ring == 0) != (@field == 0)
+    and (@ring == ones(frame_bits, ring)) != (@field == ones(frame_bits, field))
+}
+
 // This is part of the wire format, as NOTES.md gives it, so it can never change.
 pub fn against_dead_wire(frame_bits: Size, ring: Ring, field: Field) -> Mark {
+  proved require gf2.degree(field.modulus) >= 2
+  proved require ring.bits > 1 or shifted(1, frame_bits, field.modulus) != 1
+  claim is_reduced(result.ring, ring.modulus()), is_reduced(result.field, field.modulus)
+  claim result.shows_dead_wire(frame_bits, ring.modulus(), field.modulus)
+
+  proof {
+    algebra.compare_degrees(0b11, field.modulus)
+    algebra.compare_degrees(0b10, field.modulus)
+    algebra.compare_degrees(0b10, ring.modulus())
+  }
+
   apart_from_ones(ring.remainder_of_ones(frame_bits), field.remainder_of_ones(frame_bits))
 }
 

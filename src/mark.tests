@@ -1,5 +1,3 @@
-import ./gf2
-
 // Shifts a 1 into a plain register.
 fn shift_in_one(register: u64, modulus: u64) -> u64 {
   next = (register << 1) | 1

@@ -3,7 +3,7 @@
 
 part proofs/rotations
 
-import ./algebra { is_reduced, reduced, ring_of, shifted }
+import ./algebra { is_reduced, ones, reduced, ring_of, shifted }
 import ./design { BurstBits, RingBits }
 
 pub type Ring {
@@ -49,8 +49,16 @@ pub fn Ring.remainder(self, register: u64) -> u64 {
 
 // Returns the remainder of a frame that's all ones. Each two turns of the ring cancel.
 pub fn Ring.remainder_of_ones(self, frame_bits: Size) -> u64 {
+  claim result == ones(frame_bits, @modulus())
+
+  proof two_turns_cancel(frame_bits / (2 * @bits), frame_bits % (2 * @bits), @bits)
   var register = u64(0)
-  for _count in 0..frame_bits % (2 * @bits) { register = @remainder((register << 1) | 1) }
+  for _count in 0..frame_bits % (2 * @bits) {
+    invariant register == ones(_count, @modulus())
+
+    proof one_goes_in(_count, @bits)
+    register = @remainder((register << 1) | 1)
+  }
 
   register
 }

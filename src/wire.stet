@@ -1,7 +1,7 @@
 // Reads and flips a frame's bits by their position on the wire. In a number, the bit that was sent
 // last is the lowest.
 
-part proofs/bits, proofs/registers, proofs/damage
+part proofs/bits, proofs/registers, proofs/damage, proofs/levels
 
 import ./algebra { reduced, shifted, times_x }
 
@@ -30,6 +30,13 @@ pub spec fn differ_only_in(a: [u8], b: [u8], from: Int, to: Int, order: BitOrder
   a.size == b.size and every at in 0..8 * a.size {
     from <= at < to or bit_at(a, at, order) == bit_at(b, at, order)
   }
+}
+
+// Whether each of a frame's first bits is this one.
+pub spec fn is_all(frame: [u8], bit: u64, count: Int, order: BitOrder) -> Bool {
+  opaque
+
+  every at in 0..count { bit_at(frame, at, order) == bit }
 }
 
 pub spec fn coefficient(polynomial: u64, power: Int) -> u64 {
@@ -101,13 +108,16 @@ pub fn first_bits(frame: [u8], byte: Size, count: Int, order: BitOrder) -> u64 {
 // Whether a frame's first bits are all 0 or all 1.
 pub fn is_dead(frame: [u8], count: Size, order: BitOrder) -> Bool {
   require count <= 8 * frame.size
+  claim result == (is_all(frame, 0, count, order) or is_all(frame, 1, count, order))
 
   repeats(frame, 0, count, order) or repeats(frame, 0xff, count, order)
 }
 
 fn repeats(frame: [u8], level: u8, count: Size, order: BitOrder) -> Bool {
-  require count <= 8 * frame.size
+  require count <= 8 * frame.size, level == 0 or level == 0xff
+  claim result == is_all(frame, u64(level & 1), count, order)
 
+  proof bytes_show_level(frame, level, count, order)
   (bytes, odd_bits) = (count / 8, count % 8)
   frame[..bytes].all(byte => byte == level)
     and (odd_bits == 0 or in_memory_order(frame[bytes] ^ level, order) >> (8 - odd_bits) == 0)

@@ -22,8 +22,8 @@ spec fn Code.explains(self, burst: Burst, frame: [u8]) -> Bool {
   (ring, field) = (@ring.modulus(), @field.modulus)
   frame.size == @frame_bytes()
     and @covers(burst)
-    and @remainder_by(frame, ring) == shifted(burst.pattern, @power_of(burst), ring)
-    and @remainder_by(frame, field) == shifted(burst.pattern, @power_of(burst), field)
+    and @ring_damage(frame) == shifted(burst.pattern, @power_of(burst), ring)
+    and @field_damage(frame) == shifted(burst.pattern, @power_of(burst), field)
 }
 
 proof fn pattern_is_a_remainder(code: Code, pattern: u32) {
@@ -61,14 +61,13 @@ proof fn ring_ignores_turns(code: Code, trapped: Trapped, turns: Int) {
 
 proof fn burst_shows_in_both(code: Code, burst: Burst, frame: [u8]) {
   require code.explains(burst, frame)
-  claim residue_of(code.remainder_by(frame, code.field.modulus), code.field.modulus) != 0
-  claim code.ring.explains(
-    code.as_trapped(burst),
-    code.remainder_by(frame, code.ring.modulus()),
-    code.burst_bits(),
-  )
+  claim code.ring_damage(frame) != 0
+  claim residue_of(code.field_damage(frame), code.field.modulus) != 0
+  claim code.ring.explains(code.as_trapped(burst), code.ring_damage(frame), code.burst_bits())
 
   field_sees_every_pattern(code, burst.pattern, code.power_of(burst))
+  pattern_is_a_remainder(code, burst.pattern)
+  algebra.shift_cancels(burst.pattern, 0, code.power_of(burst), code.ring.modulus())
   ring_ignores_turns(code, code.as_trapped(burst), code.turns_to(burst))
 }
 
@@ -77,9 +76,9 @@ proof fn burst_shows_in_both(code: Code, burst: Burst, frame: [u8]) {
 spec fn Code.splits_into(self, frame: [u8], trapped: Trapped, power: u64) -> Bool {
   m = @field.modulus
   known = residue_of(shifted(trapped.pattern, trapped.offset, m), m)
-  @ring.explains(trapped, @remainder_by(frame, @ring.modulus()), @burst_bits())
+  @ring.explains(trapped, @ring_damage(frame), @burst_bits())
     and is_reduced(power, m)
-    and times(known, power, m) == residue_of(residue_of(@remainder_by(frame, m), m), m)
+    and times(known, power, m) == residue_of(residue_of(@field_damage(frame), m), m)
 }
 
 proof fn power_gives_turns(code: Code, frame: [u8], trapped: Trapped, power: u64, turns: Int) {
@@ -89,9 +88,9 @@ proof fn power_gives_turns(code: Code, frame: [u8], trapped: Trapped, power: u64
 
   require code.splits_into(frame, trapped, power), turns >= 0
 
-  claim (code.turns.power(turns) == power) == (code.remainder_by(frame, m) == damage)
+  claim (code.turns.power(turns) == power) == (code.field_damage(frame) == damage)
 
-  (pattern, remainder) = (trapped.pattern, code.remainder_by(frame, m))
+  (pattern, remainder) = (trapped.pattern, code.field_damage(frame))
   known = residue_of(shifted(pattern, trapped.offset, m), m)
   prove code.turns.power(turns) == residue_of(shifted(1, turns * code.ring.bits, m), m)
   residues_multiply(pattern, trapped.offset, turns * code.ring.bits, m)
@@ -138,7 +137,7 @@ proof fn search_finds_burst(
 
   prove trapped == code.as_trapped(burst) by {
     burst_shows_in_both(code, burst, frame)
-    remainder = code.remainder_by(frame, code.ring.modulus())
+    remainder = code.ring_damage(frame)
     only_one_burst_explains(
       code.ring,
       trapped,

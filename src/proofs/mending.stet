@@ -11,8 +11,8 @@ proof fn burst_explains_its_damage(code: Code, sent: [u8], burst: Burst, receive
     pattern_is_a_remainder(code, burst.pattern)
     flip_adds_to_remainders(code, sent, received, burst.pattern, code.power_of(burst))
     (ring, field, power) = (code.ring.modulus(), code.field.modulus, code.power_of(burst))
-    only_zero_adds_nothing(code.remainder_by(sent, ring), shifted(burst.pattern, power, ring))
-    only_zero_adds_nothing(code.remainder_by(sent, field), shifted(burst.pattern, power, field))
+    only_zero_adds_nothing(code.ring_damage(sent), shifted(burst.pattern, power, ring))
+    only_zero_adds_nothing(code.field_damage(sent), shifted(burst.pattern, power, field))
   }
 }
 

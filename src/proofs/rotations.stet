@@ -284,3 +284,42 @@ proof fn short_rotation_is_even(pattern: u64, count: Int, bits: RingBits) {
   algebra.already_reduced(pattern <<% count, ring_of(bits))
   algebra.times_shifted_word(1, pattern, count, ring_of(bits))
 }
+
+proof fn one_goes_in(count: Int, bits: RingBits) {
+  spec m = ring_of(bits)
+  spec register = ones(count, m)
+
+  require count >= 0
+
+  claim register < 1 << 63 and reduced((register << 1) | 1, m) == ones(count + 1, m)
+
+  algebra.compare_degrees(register, m)
+  one_is_appended(register)
+  algebra.horner(1, (register << 1) | 1, m)
+  algebra.already_reduced(register, m)
+  algebra.one_more(count, m)
+}
+
+proof fn one_is_appended(a: u64) {
+  require a.bit_width() < 64
+  claim a < 1 << 63 and ((a << 1) | 1) >> 1 == a and ((a << 1) | 1) & 1 == 1 by bits
+}
+
+proof fn two_turns_cancel(pairs: Int, rest: Int, bits: RingBits) {
+  spec m = ring_of(bits)
+
+  require pairs >= 0, rest >= 0
+  decreases pairs
+
+  claim ones(pairs * (2 * bits) + rest, m) == ones(rest, m)
+
+  if pairs > 0 {
+    two_turns_cancel(pairs - 1, rest, bits)
+    prove ones(2 * bits, m) == 0 by {
+      algebra.ones_join(bits, bits, m)
+      turns_change_nothing(ones(bits, m), 1, bits)
+    }
+
+    algebra.ones_join(2 * bits, (pairs - 1) * (2 * bits) + rest, m)
+  }
+}

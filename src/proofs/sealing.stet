@@ -71,10 +71,9 @@ proof fn flip_adds_to_remainders(code: Code, a: [u8], b: [u8], pattern: u64, pow
     pattern.bit_width() <= last + 1
   require wire.differ_by(a, b, pattern, last, code.order)
 
-  claim code.remainder_by(b, ring)
-    == code.remainder_by(a, ring) ^ shifted(reduced(pattern, ring), power, ring)
-  claim code.remainder_by(b, field)
-    == code.remainder_by(a, field) ^ shifted(reduced(pattern, field), power, field)
+  claim code.ring_damage(b) == code.ring_damage(a) ^ shifted(reduced(pattern, ring), power, ring)
+  claim code.field_damage(b)
+    == code.field_damage(a) ^ shifted(reduced(pattern, field), power, field)
 
   wire.flip_adds_its_remainder(a, b, pattern, last, code.frame_bits(), code.order, ring)
   wire.flip_adds_its_remainder(a, b, pattern, last, code.frame_bits(), code.order, field)

@@ -1,0 +1,26 @@
+// Why the mark can be taken off a frame's remainders, and why a dead wire then shows in just one.
+
+part of firecode
+
+proof fn mark_comes_off(code: Code, frame: [u8]) {
+  spec m = code.field.modulus
+
+  claim residue_of(code.field_damage(frame), m)
+    == residue_of(code.remainder_by(frame, m), m) ^ u64(code.mark_residue)
+  claim (residue_of(code.field_damage(frame), m) == 0) == (code.field_damage(frame) == 0)
+  claim (code.field_damage(frame) == 0)
+    == (residue_of(code.remainder_by(frame, m), m) == code.mark_residue)
+
+  algebra.sum_shifted(code.remainder_by(frame, m), code.mark.field, 64, m)
+  algebra.shift_cancels(code.field_damage(frame), 0, 64, m)
+  algebra.shift_cancels(code.remainder_by(frame, m), code.mark.field, 64, m)
+}
+
+proof fn dead_wire_shows_in_one(code: Code, frame: [u8]) {
+  require code.is_dead_wire(frame)
+  claim (code.ring_damage(frame) == 0) != (code.field_damage(frame) == 0)
+
+  bit: u64 = if wire.is_all(frame, 0, code.frame_bits(), code.order) { 0 } else { 1 }
+  wire.level_goes_in(frame, bit, code.frame_bits(), code.order, code.ring.modulus())
+  wire.level_goes_in(frame, bit, code.frame_bits(), code.order, code.field.modulus)
+}
