@@ -5,12 +5,13 @@ import ./firecode { BitOrder, Code, Polynomials, Tally }
 import ./src/wire
 
 // Whatever happens to the bits in `from..to`, if that's no longer than the designed burst, the
-// receiver accepts the frame and is left with what was sent.
+// receiver accepts the frame and is left with what was sent. So it's never taken for a dead wire.
 pub fn short_damage_is_undone(
   frame_bits: Int,
   burst_bits: Int,
   polynomials: Polynomials?,
   order: BitOrder,
+  reject_dead_wire: Bool,
   message: [u8],
   arrived: [u8],
   from: Size,
@@ -18,7 +19,10 @@ pub fn short_damage_is_undone(
 ) -> ProofOnly<Bool> {
   claim result
 
-  code = Code.new(frame_bits, burst_bits, polynomials, order) catch _ { return proof_only(true) }
+  code = Code.new(frame_bits, burst_bits, polynomials, order, reject_dead_wire) catch _ {
+    return proof_only(true)
+  }
+
   var sent = copy message
   code.seal(edit sent) catch _ { return proof_only(message.size != (frame_bits + 7) / 8) }
 
@@ -32,4 +36,67 @@ pub fn short_damage_is_undone(
   _ = code.mend(edit received, edit tally) catch _ { return proof_only(not is_short) }
   spec size = code.data_bytes()
   proof_only(not is_short or (received == sent and received[..size] == message[..size]))
+}
+
+// If dead wires are to be rejected, a frame whose bits are all alike is refused as one, left as it
+// came, and counted.
+pub fn dead_wire_is_never_a_reading(
+  frame_bits: Int,
+  burst_bits: Int,
+  polynomials: Polynomials?,
+  order: BitOrder,
+  arrived: [u8],
+) -> ProofOnly<Bool> {
+  claim result
+
+  code = Code.new(frame_bits, burst_bits, polynomials, order, reject_dead_wire: true) catch _ {
+    return proof_only(true)
+  }
+
+  spec is_dead = arrived.size == (frame_bits + 7) / 8
+    and (wire.is_all(arrived, 0, frame_bits, order) or wire.is_all(arrived, 1, frame_bits, order))
+
+  var received = copy arrived, tally = Tally.new()
+  _ = code.mend(edit received, edit tally) catch e {
+    return proof_only((e is :dead_wire) == is_dead and received == arrived and tally.rejected == 1)
+  }
+
+  proof_only(not is_dead)
+}
+
+// If just one end rejects dead wires, no undamaged frame gets through, whatever bursts each end was
+// designed for.
+pub fn ends_that_disagree_accept_nothing(
+  frame_bits: Int,
+  sender_burst_bits: Int,
+  receiver_burst_bits: Int,
+  polynomials: Polynomials?,
+  order: BitOrder,
+  sender_rejects: Bool,
+  message: [u8],
+) -> Bool {
+  claim result
+
+  sender = Code.new(frame_bits, sender_burst_bits, polynomials, order, sender_rejects) catch _ {
+    return true
+  }
+
+  receiver = Code.new(
+    frame_bits,
+    receiver_burst_bits,
+    polynomials,
+    order,
+    not sender_rejects,
+  ) catch _ {
+    return true
+  }
+
+  if sender.polynomials() != receiver.polynomials() { return true }
+
+  var frame = copy message, tally = Tally.new()
+  sender.seal(edit frame) catch _ { return true }
+  spec sent = frame
+  _ = receiver.mend(edit frame, edit tally) catch _ { return true }
+  proof firecode.other_mark_is_no_burst(sender, receiver, sent, frame)
+  false
 }

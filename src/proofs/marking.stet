@@ -24,3 +24,22 @@ proof fn dead_wire_shows_in_one(code: Code, frame: [u8]) {
   wire.level_goes_in(frame, bit, code.frame_bits(), code.order, code.ring.modulus())
   wire.level_goes_in(frame, bit, code.frame_bits(), code.order, code.field.modulus)
 }
+
+// The two marks differ in just one remainder, and a burst changes both.
+internal proof fn other_mark_is_no_burst(sender: Code, receiver: Code, sent: [u8], mended: [u8]) {
+  require sender.frame_bits() == receiver.frame_bits(), sender.order == receiver.order
+  require sender.polynomials() == receiver.polynomials(), sender.is_sealed(sent)
+  require sender.design.reject_dead_wire != receiver.design.reject_dead_wire
+  claim not receiver.is_sealed(sent)
+  claim every burst: Burst {
+    if receiver.differ_by(mended, sent, burst) { not receiver.is_sealed(mended) }
+  }
+
+  prove (receiver.ring_damage(sent) == 0) != (receiver.field_damage(sent) == 0)
+  prove every burst: Burst {
+    if receiver.differ_by(mended, sent, burst) { not receiver.is_sealed(mended) }
+  } by {
+    burst_explains_its_damage(receiver, mended, burst, sent)
+    if receiver.explains(burst, sent) { burst_shows_in_both(receiver, burst, sent) }
+  }
+}
