@@ -1,5 +1,6 @@
 // A night in a potato shed. Probes report over a simulated RS-485 wire, and each fan that starts
-// garbles a run of bits in the frame that's passing.
+// garbles a run of bits in the frame that's passing. Now and then a loose joint cuts or shorts the
+// wire for a whole frame.
 
 import firecode { Code, Tally }
 import random
@@ -38,10 +39,10 @@ fn print_tally(tally: Tally) {
 }
 
 fn main() {
-  code = Code.new(frame_bits, burst_bits, order: :low_first)
+  code = Code.new(frame_bits, burst_bits, order: :low_first, reject_dead_wire: true)
   Console.print("{code.data_bits()} data bits and {code.check_bits()} check bits in each frame\n")
 
-  var rng = random.new(1), tally = Tally.new(), wrong = 0
+  var rng = random.new(1), tally = Tally.new(), wrong = 0, dead = 0
   var frame = List.filled(code.frame_bytes(), u8(0))
   for _ in 0..frames {
     sent = reading(edit rng)
@@ -49,10 +50,18 @@ fn main() {
     code.seal(edit frame)
 
     if rng.chance(0.25) { start_fan(edit frame, edit rng) }
+    if rng.chance(0.005) {
+      frame.fill(if rng.chance(0.5) { 0 } else { 0xff })
+    }
+
     arrived = printable(frame[..sent.size])
 
     // A real receiver would ask the probe again for a frame that's rejected.
-    burst = code.mend(edit frame, edit tally) catch _ { continue }
+    burst = code.mend(edit frame, edit tally) catch e {
+      if e is :dead_wire { dead += 1 }
+      continue
+    }
+
     mended = printable(frame[..sent.size])
     if mended != sent { wrong += 1 }
     if burst is some(found) and tally.mended() <= mends_to_show {
@@ -61,5 +70,6 @@ fn main() {
   }
 
   print_tally(tally)
-  Console.print("\n{wrong} wrong readings got through")
+  Console.print("\n{dead} of the rejected frames came from a dead wire")
+  Console.print("{wrong} wrong readings got through")
 }
