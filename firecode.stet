@@ -179,7 +179,6 @@ pub fn Code.seal(self, edit frame: [u8]) fails FrameError {
   // one such multiple clears the field's too. Both fit in the check bits.
   found = @without_mark(@remainders(frame))
   proof mark_comes_off(self, frame)
-  prove found.ring == @ring_damage(frame)
   added = @field.residue(found.ring)
   multiple = u64(@ring_divider.times(found.residue ^ added))
   proof {

@@ -125,7 +125,6 @@ pub fn check(
   if frame_bits <= ring_bits + degree { fail SetupError.frame_too_short(ring_bits + degree + 1) }
 
   proof fitting_frame_never_repeats(frame_bits, ring_bits, period, field)
-  proof field_leaves_one(frame_bits, period, field)
   Design { frame_bits, burst_bits, ring_bits, field, reject_dead_wire }
 }
 

@@ -142,7 +142,6 @@ pub fn Field.remainder_of_ones(self, frame_bits: Size) -> u32 {
   quotient = @quotient(gf2.power_of_x(frame_bits, @modulus) ^ 1, 0b11)
   proof {
     algebra.factor_cancels(0b11, reduced(quotient, @modulus), ones(frame_bits, @modulus), @modulus)
-    algebra.already_reduced(reduced(quotient, @modulus), @modulus)
     algebra.already_reduced(ones(frame_bits, @modulus), @modulus)
   }
 

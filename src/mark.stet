@@ -27,12 +27,6 @@ pub fn against_dead_wire(frame_bits: Size, ring: Ring, field: Field) -> Mark {
   claim is_reduced(result.ring, ring.modulus()), is_reduced(result.field, field.modulus)
   claim result.shows_dead_wire(frame_bits, ring.modulus(), field.modulus)
 
-  proof {
-    algebra.compare_degrees(0b11, field.modulus)
-    algebra.compare_degrees(0b10, field.modulus)
-    algebra.compare_degrees(0b10, ring.modulus())
-  }
-
   apart_from_ones(ring.remainder_of_ones(frame_bits), field.remainder_of_ones(frame_bits))
 }
 

@@ -39,16 +39,3 @@ pub proof fn field_has_not_repeated(checked: Design, turns: Int) {
   require turns >= 1, checked.ring_bits * turns < checked.frame_bits
   claim algebra.shifted(1, checked.ring_bits * turns, checked.field) != 1
 }
-
-// The register isn't 1 again before its period, so it has room for some other value.
-proof fn field_leaves_one(shifts: Int, period: Size, field: u64) {
-  require algebra.is_period(period, field), algebra.is_field(field), period > 1, shifts >= 1
-  claim if shifts < period { algebra.shifted(1, shifts, field) != 1 }
-  claim gf2.degree(field) >= 2
-
-  unfold algebra.is_period(period, field)
-  algebra.shift_cancels(1, 0, 1, field)
-  prove algebra.shifted(1, 1, field) >= 2
-  algebra.compare_degrees(algebra.shifted(1, 1, field), field)
-  algebra.compare_degrees(0, algebra.shifted(1, 1, field))
-}

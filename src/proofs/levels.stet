@@ -81,11 +81,5 @@ pub proof fn level_goes_in(frame: [u8], bit: u64, count: Int, order: BitOrder, m
   decreases count
   claim register_after(frame, count, order, m) == if bit == 1 { algebra.ones(count, m) } else { 0 }
 
-  if count > 0 {
-    unfold is_all(frame, bit, count, order)
-    unfold is_all(frame, bit, count - 1, order)
-    level_goes_in(frame, bit, count - 1, order, m)
-    next_bit_goes_in(frame, count - 1, order, m)
-    algebra.one_more(count - 1, m)
-  }
+  if count > 0 { level_goes_in(frame, bit, count - 1, order, m) }
 }

@@ -13,7 +13,6 @@ proof fn mark_comes_off(code: Code, frame: [u8]) {
 
   algebra.sum_shifted(code.remainder_by(frame, m), code.mark.field, 64, m)
   algebra.shift_cancels(code.field_damage(frame), 0, 64, m)
-  algebra.shift_cancels(code.remainder_by(frame, m), code.mark.field, 64, m)
 }
 
 proof fn dead_wire_shows_in_one(code: Code, frame: [u8]) {
@@ -22,6 +21,8 @@ proof fn dead_wire_shows_in_one(code: Code, frame: [u8]) {
 
   bit: u64 = if wire.is_all(frame, 0, code.frame_bits(), code.order) { 0 } else { 1 }
   wire.level_goes_in(frame, bit, code.frame_bits(), code.order, code.ring.modulus())
+
+  // The field's remainder is likewise that of all zeros or all ones.
   wire.level_goes_in(frame, bit, code.frame_bits(), code.order, code.field.modulus)
 }
 
@@ -35,6 +36,7 @@ internal proof fn other_mark_is_no_burst(sender: Code, receiver: Code, sent: [u8
     if receiver.differ_by(mended, sent, burst) { not receiver.is_sealed(mended) }
   }
 
+  // One end's mark is zero, and the other's is zero in just one remainder.
   prove (receiver.ring_damage(sent) == 0) != (receiver.field_damage(sent) == 0)
   prove every burst: Burst {
     if receiver.differ_by(mended, sent, burst) { not receiver.is_sealed(mended) }

@@ -27,14 +27,7 @@ pub proof fn ones_telescope(count: Int, m: u64) {
   claim times(0b11, ones(count, m), m) == shifted(1, count, m) ^ 1
 
   all = ones(count, m)
-  prove times(0b11, all, m) == times_x(all, m) ^ all by {
-    remainders_commute(0b11, all, m)
-    horner(all, 0b11, m)
-  }
+  prove times(0b11, all, m) == times_x(all, m) ^ all by { remainders_commute(0b11, all, m) }
 
-  prove times_x(all, m) ^ 1 == shifted(1, count, m) ^ all by {
-    one_more(0, m)
-    one_more(count, m)
-    ones_join(1, count, m)
-  }
+  prove times_x(all, m) ^ 1 == shifted(1, count, m) ^ all by { ones_join(1, count, m) }
 }

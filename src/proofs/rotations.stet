@@ -293,16 +293,7 @@ proof fn one_goes_in(count: Int, bits: RingBits) {
 
   claim register < 1 << 63 and reduced((register << 1) | 1, m) == ones(count + 1, m)
 
-  algebra.compare_degrees(register, m)
-  one_is_appended(register)
-  algebra.horner(1, (register << 1) | 1, m)
   algebra.already_reduced(register, m)
-  algebra.one_more(count, m)
-}
-
-proof fn one_is_appended(a: u64) {
-  require a.bit_width() < 64
-  claim a < 1 << 63 and ((a << 1) | 1) >> 1 == a and ((a << 1) | 1) & 1 == 1 by bits
 }
 
 proof fn two_turns_cancel(pairs: Int, rest: Int, bits: RingBits) {
@@ -317,6 +308,8 @@ proof fn two_turns_cancel(pairs: Int, rest: Int, bits: RingBits) {
     two_turns_cancel(pairs - 1, rest, bits)
     prove ones(2 * bits, m) == 0 by {
       algebra.ones_join(bits, bits, m)
+
+      // The first turn's ones come round onto the second's.
       turns_change_nothing(ones(bits, m), 1, bits)
     }
 
