@@ -175,10 +175,17 @@ pub fn Code.seal(self, edit frame: [u8]) fails FrameError {
 
   if frame.size != @frame_bytes() { fail :wrong_size }
 
+  // A plain code's mark is zero, and taking it off would slow a short frame by 5%.
+  left = @remainders(frame)
+  found = if @design.reject_dead_wire { @without_mark(left) } else { left }
+  proof mark_comes_off(self, frame)
+
+  // Either way, these are the remainders that the check bits have to clear.
+  prove found.ring == @ring_damage(frame)
+    and found.residue == residue_of(@field_damage(frame), @field.modulus)
+
   // Adding the ring's remainder clears it. Adding a multiple of x^c + 1 then keeps it clear, and
   // one such multiple clears the field's too. Both fit in the check bits.
-  found = @without_mark(@remainders(frame))
-  proof mark_comes_off(self, frame)
   added = @field.residue(found.ring)
   multiple = u64(@ring_divider.times(found.residue ^ added))
   proof {
