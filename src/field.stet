@@ -92,7 +92,9 @@ pub fn Field.new(modulus: Modulus) -> Field {
 // low half lets a loop look up the high half without waiting for the word before.
 pub inline fn Field.residue(self, low: u64, residue_of_high: u32 = 0) -> u32 {
   claim result == residue_of(reduced(low ^ u64(residue_of_high), @modulus), @modulus)
+  claim if residue_of_high == 0 { result == residue_of(reduced(low, @modulus), @modulus) }
 
+  prove if residue_of_high == 0 { low ^ u64(residue_of_high) == low } by bits
   proof halves_add_up(low, residue_of_high, @modulus)
   @high_half.times(u32(low >> 32)) ^ @low_half.times(u32.wrap(low) ^ residue_of_high)
 }
