@@ -12,20 +12,26 @@ None.
 6. Nothing that arrives on the wire can crash or hang the receiver.
 7. When I ask for dead wires to be rejected, all zeros and all ones never come back as a clean or a mended frame.
 8. A frame that I sealed is never taken for a dead wire, whatever its data, even after one burst within the designed length.
+9. One burst that's too long to mend, but within the length that the code detects, never comes back as a clean or a mended frame, wherever it falls.
+10. A frame sized for my data holds it, and no shorter frame of whole bytes would.
+11. Each rejected frame is tallied once, under its true reason.
 
 ## Other rules
 - A frame's length includes its check bits. It's counted in bits, as a burst is.
-- A designed burst is up to 32 bits long, so that each remainder fits in one machine word.
+- A designed burst is one that's to be mended. Its length b is up to 32 bits, and the length d to detect is from b to 64 - b, so that each remainder fits in one machine word. Left out, d is b.
+- `:burst_out_of_range` is checked first, and `:detect_out_of_range` straight after it.
+- A code with a ring of c bits detects c - b + 1. With a caller's own polynomials, that may be more than d.
 - The package chooses the polynomials, unless the caller names them. Either way, a frame that's too long for them is refused.
-- The package chooses x^(2b - 1) + 1 for bursts of b bits, and the lowest primitive polynomial of the least degree that covers the frame. Both ends choose separately, so that choice is part of the wire format.
-- A caller's own polynomials can have a ring of up to 63 bits and a field of degree up to 32. The field's needn't be primitive.
+- The package chooses x^(b + d - 1) + 1, and the lowest primitive polynomial of the least degree, from b up, that covers the frame. Both ends choose separately, so that choice is part of the wire format.
+- A caller's own polynomials can have a ring of b + d - 1 to 63 bits and a field of degree b to 32. The field's needn't be primitive.
 - A frame with no room for a data bit is refused at setup. So are polynomials whose check bits fill their longest frame, as `:no_room_for_data`.
 - A refusal that blames the frame's length names the nearest length that's accepted.
+- `Code.for_data` gives the refusals that don't blame the frame's length first, and `:no_room_for_data` is one of those. Polynomials with room for a bit of data, but not for a byte in a frame of whole bytes, fail with `:data_out_of_range(0)`.
 - A frame needn't be whole bytes. The spare bits of its last byte are ignored, and left alone.
 - A burst's length runs from its first bad bit to its last, and the bits between may be good.
 - A burst that wraps from the end of a frame to its start falls outside the frame.
-- A frame of the wrong size is tallied as rejected, and so is a dead wire.
-- With `reject_dead_wire`, a frame fails with `:dead_wire` just if its bits are all 0 or all 1, whatever its spare bits are. `:wrong_size` comes first.
+- A rejected frame is tallied under `wrong_size`, `dead_wire`, or `unmendable` for the other two errors. `rejected` is their sum.
+- With `reject_dead_wire`, a frame fails with `:dead_wire` just if its bits are all 0 or all 1, whatever its spare bits are. `:wrong_size` comes first. A burst that's too long to mend can leave such a frame, which then counts as a dead wire.
 - If only one end has `reject_dead_wire`, and their polynomials are the same, every undamaged frame is rejected, even if they were designed for different bursts.
 - `reject_dead_wire` costs no data bits. With it, a ring of 1 bit covers a frame one bit shorter, and the package's choice and the lengths that refusals name follow that limit.
 
