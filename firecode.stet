@@ -80,18 +80,21 @@ type Remainders { ring: u64, residue: u32 }
 // Builds a code for frames of `frame_bits`, including the check bits, that mends any one burst of
 // up to `burst_bits`. Leave out `polynomials` unless you have to match another device.
 // With `reject_dead_wire`, which both ends need, all zeros and all ones never pass for a frame.
+// A longer burst of up to `detect_bits` is always rejected. Left out, that's `burst_bits`.
 pub fn Code.new(
   frame_bits: Int,
   burst_bits: Int,
   polynomials: Polynomials? = none,
   order: BitOrder = :high_first,
   reject_dead_wire: Bool = false,
+  detect_bits: Int? = none,
 ) -> Code fails SetupError {
-  spec wanted = polynomials else design.choice(frame_bits, burst_bits, reject_dead_wire)
+  spec wanted =
+    polynomials else design.choice(frame_bits, burst_bits, reject_dead_wire, detect_bits)
 
   claim succeeds
     == (wanted is some(pair)
-      and design.is_fire_code(frame_bits, burst_bits, pair, reject_dead_wire))
+      and design.is_fire_code(frame_bits, burst_bits, pair, reject_dead_wire, detect_bits))
 
   // The code is the one that was asked for.
   claim if succeeds {
@@ -100,6 +103,10 @@ pub fn Code.new(
 
   claim if succeeds { wanted == result.polynomials() and result.order == order }
   claim if succeeds { result.design.reject_dead_wire == reject_dead_wire }
+  claim if succeeds { result.detect_bits() >= (detect_bits else burst_bits) }
+  claim if succeeds and wanted is some(pair) {
+    result.detect_bits() == pair.ring_bits - burst_bits + 1
+  }
 
   claim if succeeds and wanted is some(pair) {
     data_bits = frame_bits - pair.ring_bits - gf2.degree(pair.field)
@@ -110,19 +117,19 @@ pub fn Code.new(
 
   // A caller who takes a refusal's advice on the frame's length isn't refused again.
   claim if polynomials is some(pair) and fails :frame_too_short(least) {
-    design.is_fire_code(least, burst_bits, pair, reject_dead_wire)
+    design.is_fire_code(least, burst_bits, pair, reject_dead_wire, detect_bits)
   }
 
   claim if polynomials is some(pair) and fails :frame_too_long(most) {
-    design.is_fire_code(most, burst_bits, pair, reject_dead_wire)
+    design.is_fire_code(most, burst_bits, pair, reject_dead_wire, detect_bits)
   }
 
   claim never panics
   claim terminates
 
   checked = match polynomials {
-    some(given) => design.check(frame_bits, burst_bits, given, reject_dead_wire)
-    none => design.choose(frame_bits, burst_bits, reject_dead_wire)
+    some(given) => design.check(frame_bits, burst_bits, given, reject_dead_wire, detect_bits)
+    none => design.choose(frame_bits, burst_bits, reject_dead_wire, detect_bits)
   }
 
   ring = Ring.new(checked.ring_bits)
@@ -151,6 +158,10 @@ pub fn Code.frame_bits(self) -> Size { @design.frame_bits }
 pub fn Code.burst_bits(self) -> Size { @design.burst_bits }
 pub fn Code.check_bits(self) -> Size { @design.check_bits() }
 pub fn Code.data_bits(self) -> Size { @frame_bits() - @check_bits() }
+
+// One burst that's too long to mend, but no longer than this, is always rejected. With your own
+// polynomials, it may be more than you asked for.
+pub fn Code.detect_bits(self) -> Size { @design.ring_bits - @design.burst_bits + 1 }
 
 // The size of a frame's buffer. Any spare bits in its last byte are ignored and left alone.
 pub fn Code.frame_bytes(self) -> Size { (@frame_bits() + 7) / 8 }

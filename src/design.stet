@@ -2,7 +2,8 @@
 //
 // Fire's theorem: take x^c + 1 with c >= 2b - 1, and an irreducible polynomial of degree m >= b
 // whose period e doesn't divide c. In a frame of up to lcm(c, e) bits, no two bursts of up to b
-// bits leave the same pair of remainders.
+// bits leave the same pair of remainders. If c >= b + d - 1, no longer burst of up to d bits leaves
+// the ring's remainder of any of those.
 
 part proofs/lengths
 
@@ -22,6 +23,7 @@ pub data Polynomials { ring_bits: Int, field: u64 }
 // A case that holds a number has the limit that was passed.
 pub type SetupError =
   | burst_out_of_range
+  | detect_out_of_range
   | ring_too_short(Int)
   | ring_too_long(Int)
   | field_degree_too_low(Int)
@@ -36,6 +38,8 @@ SetupError is Shown {
   fn text(self) -> Text {
     match self {
       :burst_out_of_range => "the burst length must be from 1 to {max_burst_bits} bits"
+      :detect_out_of_range =>
+        "the length to detect must be from the burst length to {max_ring_bits + 1} bits minus it"
       :ring_too_short(least) => "this burst length needs a ring of at least {least} bits"
       :ring_too_long(most) => "the ring can have at most {most} bits"
       :field_degree_too_low(least) => "the field polynomial needs a degree of at least {least}"
@@ -84,8 +88,9 @@ pub fn check(
   burst_bits: Int,
   polynomials: Polynomials,
   reject_dead_wire: Bool = false,
+  detect_bits: Int? = none,
 ) -> Design {
-  claim succeeds == is_fire_code(frame_bits, burst_bits, polynomials, reject_dead_wire)
+  claim succeeds == is_fire_code(frame_bits, burst_bits, polynomials, reject_dead_wire, detect_bits)
   claim if succeeds {
     result.frame_bits == frame_bits and result.burst_bits == burst_bits
   }
@@ -97,19 +102,19 @@ pub fn check(
   // A refusal that blames the frame's length names the nearest one that's accepted.
   claim if fails SetupError.frame_too_short(least) {
     frame_bits < least
-      and is_fire_code(least, burst_bits, polynomials, reject_dead_wire)
-      and not is_fire_code(least - 1, burst_bits, polynomials, reject_dead_wire)
+      and is_fire_code(least, burst_bits, polynomials, reject_dead_wire, detect_bits)
+      and not is_fire_code(least - 1, burst_bits, polynomials, reject_dead_wire, detect_bits)
   }
 
   claim if fails SetupError.frame_too_long(most) {
     frame_bits > most
-      and is_fire_code(most, burst_bits, polynomials, reject_dead_wire)
-      and not is_fire_code(most + 1, burst_bits, polynomials, reject_dead_wire)
+      and is_fire_code(most, burst_bits, polynomials, reject_dead_wire, detect_bits)
+      and not is_fire_code(most + 1, burst_bits, polynomials, reject_dead_wire, detect_bits)
   }
 
   Polynomials { ring_bits, field } = polynomials
-  if not 1 <= burst_bits <= max_burst_bits { fail SetupError.burst_out_of_range }
-  if ring_bits < 2 * burst_bits - 1 { fail SetupError.ring_too_short(2 * burst_bits - 1) }
+  needed = shortest_ring(burst_bits, detect_bits)
+  if ring_bits < needed { fail SetupError.ring_too_short(needed) }
   if ring_bits > max_ring_bits { fail SetupError.ring_too_long(max_ring_bits) }
 
   // A degree of 1 never passes the later tests, so a refusal doesn't suggest it.
@@ -134,33 +139,45 @@ pub spec fn is_fire_code(
   burst_bits: Int,
   polynomials: Polynomials,
   reject_dead_wire: Bool,
+  detect_bits: Int?,
 ) -> Bool {
   Polynomials { ring_bits, field } = polynomials
   1 <= burst_bits <= gf2.degree(field) <= 32
-    and 2 * burst_bits - 1 <= ring_bits <= 63
+    and least_ring(burst_bits, detect_bits) is some(least)
+    and least <= ring_bits <= 63
     and gf2.period(field) is some(period)
     and ring_bits % period != 0
     and ring_bits + gf2.degree(field) < frame_bits <= ring_bits * (period / period.gcd(ring_bits))
     and not (reject_dead_wire and ring_bits == 1 and frame_bits == period)
 }
 
+// The ring that these lengths need, or none if either is out of range.
+pub spec fn least_ring(burst_bits: Int, detect_bits: Int?) -> Int? {
+  (b, d) = (burst_bits, detect_bits else burst_bits)
+  if 1 <= b <= d <= 64 - b { b + d - 1 } else { none }
+}
+
 // Takes the shortest ring, and the lowest primitive polynomial that's enough for the frame.
 // A sender and a receiver choose separately, so changing this would change the wire format.
-pub fn choose(frame_bits: Int, burst_bits: Int, reject_dead_wire: Bool = false) -> Design {
+pub fn choose(
+  frame_bits: Int,
+  burst_bits: Int,
+  reject_dead_wire: Bool = false,
+  detect_bits: Int? = none,
+) -> Design {
   claim succeeds
-    == (choice(frame_bits, burst_bits, reject_dead_wire) is some(chosen)
-      and is_fire_code(frame_bits, burst_bits, chosen, reject_dead_wire))
+    == (choice(frame_bits, burst_bits, reject_dead_wire, detect_bits) is some(chosen)
+      and is_fire_code(frame_bits, burst_bits, chosen, reject_dead_wire, detect_bits))
   claim if succeeds {
     result.frame_bits == frame_bits and result.burst_bits == burst_bits
   }
 
   claim if succeeds { result.reject_dead_wire == reject_dead_wire }
   claim if succeeds {
-    choice(frame_bits, burst_bits, reject_dead_wire) == result.polynomials()
+    choice(frame_bits, burst_bits, reject_dead_wire, detect_bits) == result.polynomials()
   }
 
-  if not 1 <= burst_bits <= max_burst_bits { fail SetupError.burst_out_of_range }
-  ring_bits = 2 * burst_bits - 1
+  ring_bits = shortest_ring(burst_bits, detect_bits)
 
   // A higher degree can cover less, if its period shares a factor with the ring's length. One that
   // covers no more than its own check bits is no use, as happens if its period divides that length.
@@ -172,8 +189,8 @@ pub fn choose(frame_bits: Int, burst_bits: Int, reject_dead_wire: Bool = false) 
     period = (1 << degree) - 1
     longest = longest_frame(ring_bits, period, reject_dead_wire)
     if ring_bits + degree < longest and frame_bits <= longest {
-      field = gf2.lowest_primitive(degree)
-      return check(frame_bits, burst_bits, Polynomials { ring_bits, field }, reject_dead_wire)
+      polynomials = Polynomials { ring_bits, field: gf2.lowest_primitive(degree) }
+      return check(frame_bits, burst_bits, polynomials, reject_dead_wire, detect_bits)
     }
 
     longest_seen = max(longest_seen, longest)
@@ -204,11 +221,25 @@ pub spec fn least_degree(
   }
 }
 
-pub spec fn choice(frame_bits: Int, burst_bits: Int, reject_dead_wire: Bool) -> Polynomials? {
-  if not 1 <= burst_bits <= 32 { return none }
-  ring_bits = 2 * burst_bits - 1
+pub spec fn choice(
+  frame_bits: Int,
+  burst_bits: Int,
+  reject_dead_wire: Bool,
+  detect_bits: Int?,
+) -> Polynomials? {
+  ring_bits = least_ring(burst_bits, detect_bits) else return none
   degree = least_degree(frame_bits, ring_bits, burst_bits, reject_dead_wire) else return none
   Polynomials { ring_bits, field: gf2.lowest_primitive(degree) }
+}
+
+fn shortest_ring(burst_bits: Int, detect_bits: Int?) -> RingBits {
+  if not 1 <= burst_bits <= max_burst_bits { fail SetupError.burst_out_of_range }
+  detected = detect_bits else burst_bits
+  if not burst_bits <= detected <= max_ring_bits + 1 - burst_bits {
+    fail SetupError.detect_out_of_range
+  }
+
+  burst_bits + detected - 1
 }
 
 // Both remainders repeat after the least common multiple of their periods.

@@ -58,6 +58,41 @@ test "each degree is chosen from the first frame that needs it to the last that 
   expect Code.new(longest + 1, burst_bits) fails :frame_too_long(longest)
 }
 
+test "each length to detect has its own ring, and the degrees are chosen for it by the same rule" {
+  burst_bits = each(1..=32)
+  for detect_bits in burst_bits..=64 - burst_bits {
+    ring_bits = burst_bits + detect_bits - 1
+    var covered = 0
+    for degree in burst_bits..=32 {
+      first = max(covered, ring_bits + degree) + 1
+      last = least_common_multiple((1 << degree) - 1, ring_bits)
+      if last < first { continue }
+
+      // No length is skipped, so a refusal can name the nearest that's accepted.
+      if covered == 0 {
+        for frame_bits in [0, first - 1] {
+          expect Code.new(frame_bits, burst_bits, detect_bits: detect_bits) fails :frame_too_short(
+            first
+          )
+        }
+      } else {
+        expect first == covered + 1
+      }
+
+      expected = Polynomials { ring_bits, field: gf2.lowest_primitive(degree) }
+      for frame_bits in [first, last] {
+        expect Code.new(frame_bits, burst_bits, detect_bits: detect_bits).polynomials() == expected
+      }
+
+      covered = last
+    }
+
+    expect Code.new(covered + 1, burst_bits, detect_bits: detect_bits) fails :frame_too_long(
+      covered
+    )
+  }
+}
+
 fn least_common_multiple(a: Int, b: Int) -> Int {
   var multiple = a
   while multiple % b != 0 { multiple += a }

@@ -1,6 +1,6 @@
 // Codes and frames that several test files use.
 
-import firecode { Burst, Code, Polynomials }
+import firecode { BitOrder, Burst, Code, Polynomials }
 import random
 import ./plain
 
@@ -65,4 +65,9 @@ pub fn damaged(frame: [u8], burst: Burst) -> List<u8> {
   var received = copy frame
   plain.flip(edit received, burst.start, burst.pattern)
   received
+}
+
+// Turns bytes whose high bit is sent first into those that put the same bits on the wire, or back.
+pub fn in_order(bytes: [u8], order: BitOrder) -> List<u8> {
+  bytes.map(byte => if order is :high_first { byte } else { byte.reverse_bits() })
 }

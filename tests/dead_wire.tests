@@ -1,12 +1,7 @@
 import firecode { BitOrder, Code, Polynomials, Tally }
 import random
-import ./codes { damaged, every_burst, gsm, random_burst, random_code }
+import ./codes { damaged, every_burst, gsm, in_order, random_burst, random_code }
 import ./plain
-
-// Turns bytes whose high bit is sent first into those that put the same bits on the wire, or back.
-fn in_order(bytes: [u8], order: BitOrder) -> List<u8> {
-  bytes.map(byte => if order is :high_first { byte } else { byte.reverse_bits() })
-}
 
 test "the check bits of zeros are those that NOTES.md lists" {
   (frame_bits, ring_bits, field, constant) = each(

@@ -24,8 +24,8 @@ pub fn remainder(bits: [Bool], divisor: [Bool]) -> List<Bool> {
   copy rest.last_items(divisor.size - 1)
 }
 
-pub fn flip(edit bytes: [u8], start: Int, pattern: u32) {
-  for index, digit in u64(pattern).to_radix(2).bytes {
+pub fn flip(edit bytes: [u8], start: Int, pattern: u64) {
+  for index, digit in pattern.to_radix(2).bytes {
     at = start + index
     if digit == '1' { bytes[at / 8] ^= u8(1) << (7 - at % 8) }
   }
