@@ -254,6 +254,14 @@ pub fn Code.mend(self, edit frame: [u8], edit tally: Tally) -> Burst? fails Fram
         + Int(succeeds and result is some(burst) and burst.length == length)
   }
 
+  // A rejected frame's reason is true of the frame that came.
+  spec is_wrong_size = frame.size != @frame_bytes()
+
+  claim tally.wrong_size == old tally.wrong_size + Int(is_wrong_size)
+  claim tally.dead_wire == old tally.dead_wire + Int(@is_dead_wire(old frame))
+  claim tally.unmendable
+    == old tally.unmendable + Int(fails and not is_wrong_size and not @is_dead_wire(old frame))
+
   claim never allocates
   claim never panics except [counts.add_counts]
   claim terminates
@@ -267,7 +275,7 @@ pub fn Code.mend(self, edit frame: [u8], edit tally: Tally) -> Burst? fails Fram
   }
 
   located = @locate(frame) catch e {
-    counts.count_rejected(edit tally)
+    counts.count_rejected(edit tally, e)
     fail e
   }
 

@@ -1,15 +1,21 @@
 // Counts what became of the frames on a wire.
 
+import ../firecode { FrameError }
 import ./design { BurstBits, max_burst_bits }
 
 pub type Tally {
   pub readonly clean: Int = 0,
   pub readonly rejected: Int = 0,
+  pub readonly wrong_size: Int = 0,
+  pub readonly dead_wire: Int = 0,
+  pub readonly unmendable: Int = 0,
   by_length: [Int; max_burst_bits] = [0; max_burst_bits],  // Bursts of one bit come first.
 }
+  claim @rejected == @wrong_size + @dead_wire + @unmendable
 
 pub fn Tally.new() -> Tally {
   claim result.clean == 0 and result.rejected == 0 and result.by_length.sum() == 0
+  claim result.wrong_size == 0 and result.dead_wire == 0 and result.unmendable == 0
   claim every length: BurstBits { result.bursts(length) == 0 }
 
   Tally {}
@@ -39,7 +45,15 @@ pub fn add_counts(a: Int, b: Int) -> Int {
 
 // These aren't methods, so that they stay inside the package when Tally is passed out of it.
 pub fn count_clean(edit tally: Tally) { tally.clean = add_counts(tally.clean, 1) }
-pub fn count_rejected(edit tally: Tally) { tally.rejected = add_counts(tally.rejected, 1) }
+
+pub fn count_rejected(edit tally: Tally, reason: FrameError) {
+  tally.rejected = add_counts(tally.rejected, 1)
+  match reason {
+    :wrong_size => tally.wrong_size = add_counts(tally.wrong_size, 1)
+    :dead_wire => tally.dead_wire = add_counts(tally.dead_wire, 1)
+    :not_a_burst | :outside_frame => tally.unmendable = add_counts(tally.unmendable, 1)
+  }
+}
 
 pub fn count_burst(edit tally: Tally, length: BurstBits) {
   tally.by_length[length - 1] = add_counts(tally.by_length[length - 1], 1)

@@ -78,6 +78,7 @@ test "every burst that starts before a shortened frame is rejected, and changes 
   }
 
   expect tally.rejected == outside.size and tally.frames() == outside.size
+  expect (tally.wrong_size, tally.dead_wire, tally.unmendable) == (0, 0, outside.size)
 }
 
 test "clean and rejected frames are counted, and left as they came" {
@@ -94,6 +95,32 @@ test "clean and rejected frames are counted, and left as they came" {
   expect code.mend(edit frame, edit tally) fails :not_a_burst
   expect frame == damaged(sent, too_long)
   expect (tally.clean, tally.mended(), tally.rejected, tally.frames()) == (1, 0, 2, 3)
+}
+
+test "each rejected frame is tallied under its reason" {
+  code = Code.new(32, 2, reject_dead_wire: true, detect_bits: 12)
+  var frame = List.filled(4, u8(0)), tally = Tally.new()
+  code.seal(edit frame)
+  expect frame == [0, 0, 0, 0x3f]
+  expect code.mend(edit frame, edit tally) is none
+
+  frame = [0, 0, 0, 0x3c]
+  expect code.mend(edit frame, edit tally) == Burst { start: 30, length: 2, pattern: 0b11 }
+
+  frame = [0, 0, 0, 0x38]
+  expect code.mend(edit frame, edit tally) fails :not_a_burst
+  expect (tally.wrong_size, tally.dead_wire, tally.unmendable) == (0, 0, 1)
+
+  // All zeros is also a burst of 6 bits away from what was sent.
+  for level in [u8(0), 0xff] {
+    frame.fill(level)
+    expect code.mend(edit frame, edit tally) fails :dead_wire
+  }
+
+  frame = [0, 0, 0]
+  expect code.mend(edit frame, edit tally) fails :wrong_size
+  expect (tally.frames(), tally.clean, tally.mended(), tally.rejected) == (6, 1, 1, 4)
+  expect (tally.wrong_size, tally.dead_wire, tally.unmendable) == (1, 2, 1)
 }
 
 test "a frame is mended inside a larger buffer, and its neighbors are left alone" {
