@@ -20,6 +20,7 @@ import ./src/gf2
 import ./src/logarithm { Logarithms }
 import ./src/mark as marks { Mark }
 import ./src/ring { Ring, Trapped, only_one_burst_explains, turns_change_nothing }
+import ./src/sizing
 import ./src/tally as counts
 import ./src/wire
 
@@ -152,6 +153,24 @@ pub fn Code.new(
     mark,
     mark_residue: field.residue(mark.field),
   }
+}
+
+// Builds the code that `Code.new` does for the shortest frame of whole bytes that holds
+// `data_bytes`. It takes the same options.
+pub fn Code.for_data(
+  data_bytes: Int,
+  burst_bits: Int,
+  polynomials: Polynomials? = none,
+  order: BitOrder = :high_first,
+  reject_dead_wire: Bool = false,
+  detect_bits: Int? = none,
+) -> Code fails SetupError {
+  frame_bits = match polynomials {
+    some(given) => sizing.fit_given(data_bytes, burst_bits, given, reject_dead_wire, detect_bits)
+    none => sizing.fit_chosen(data_bytes, burst_bits, reject_dead_wire, detect_bits)
+  }
+
+  Code.new(frame_bits, burst_bits, polynomials, order, reject_dead_wire, detect_bits)
 }
 
 pub fn Code.frame_bits(self) -> Size { @design.frame_bits }

@@ -33,6 +33,7 @@ pub type SetupError =
   | no_room_for_data
   | frame_too_short(Int)
   | frame_too_long(Int)
+  | data_out_of_range(Int)
 
 SetupError is Shown {
   fn text(self) -> Text {
@@ -49,6 +50,8 @@ SetupError is Shown {
       :no_room_for_data => "the polynomials' check bits fill the longest frame that they protect"
       :frame_too_short(least) => "the frame needs at least {least} bits to have room for data"
       :frame_too_long(most) => "the polynomials can only protect a frame of up to {most} bits"
+      :data_out_of_range(0) => "no frame of whole bytes has room for a byte of data"
+      :data_out_of_range(most) => "the data must be from 1 to {most} bytes"
     }
   }
 }
@@ -112,6 +115,26 @@ pub fn check(
       and not is_fire_code(most + 1, burst_bits, polynomials, reject_dead_wire, detect_bits)
   }
 
+  longest = check_polynomials(burst_bits, polynomials, reject_dead_wire, detect_bits)
+  Polynomials { ring_bits, field } = polynomials
+  degree = gf2.degree(field)
+  if frame_bits > longest { fail SetupError.frame_too_long(longest) }
+  if frame_bits <= ring_bits + degree { fail SetupError.frame_too_short(ring_bits + degree + 1) }
+
+  proof if gf2.period(field) is some(period) {
+    fitting_frame_never_repeats(frame_bits, ring_bits, period, field)
+  }
+
+  Design { frame_bits, burst_bits, ring_bits, field, reject_dead_wire }
+}
+
+// Makes the refusals that don't blame the frame's length, and returns the longest frame.
+pub fn check_polynomials(
+  burst_bits: Int,
+  polynomials: Polynomials,
+  reject_dead_wire: Bool,
+  detect_bits: Int?,
+) -> Size {
   Polynomials { ring_bits, field } = polynomials
   needed = shortest_ring(burst_bits, detect_bits)
   if ring_bits < needed { fail SetupError.ring_too_short(needed) }
@@ -126,11 +149,7 @@ pub fn check(
 
   longest = longest_frame(ring_bits, period, reject_dead_wire)
   if longest <= ring_bits + degree { fail SetupError.no_room_for_data }
-  if frame_bits > longest { fail SetupError.frame_too_long(longest) }
-  if frame_bits <= ring_bits + degree { fail SetupError.frame_too_short(ring_bits + degree + 1) }
-
-  proof fitting_frame_never_repeats(frame_bits, ring_bits, period, field)
-  Design { frame_bits, burst_bits, ring_bits, field, reject_dead_wire }
+  longest
 }
 
 // The conditions of Fire's theorem, this package's limits, and room for one bit of data.
@@ -232,7 +251,7 @@ pub spec fn choice(
   Polynomials { ring_bits, field: gf2.lowest_primitive(degree) }
 }
 
-fn shortest_ring(burst_bits: Int, detect_bits: Int?) -> RingBits {
+pub fn shortest_ring(burst_bits: Int, detect_bits: Int?) -> RingBits {
   if not 1 <= burst_bits <= max_burst_bits { fail SetupError.burst_out_of_range }
   detected = detect_bits else burst_bits
   if not burst_bits <= detected <= max_ring_bits + 1 - burst_bits {
@@ -243,7 +262,7 @@ fn shortest_ring(burst_bits: Int, detect_bits: Int?) -> RingBits {
 }
 
 // Both remainders repeat after the least common multiple of their periods.
-fn longest_frame(ring_bits: RingBits, period: Size, reject_dead_wire: Bool) -> Size {
+pub fn longest_frame(ring_bits: RingBits, period: Size, reject_dead_wire: Bool) -> Size {
   require 1 <= period < 1 << gf2.max_degree
   claim result < max_ring_bits << gf2.max_degree
 
