@@ -11,7 +11,7 @@ must only panic explicitly
 must terminate
 
 part src/proofs/scanning, src/proofs/sealing, src/proofs/locating, src/proofs/mending
-part src/proofs/marking
+part src/proofs/marking, src/proofs/detecting
 
 import ./src/algebra { is_reduced, reduced, shifted, times }
 import ./src/design { Design }
@@ -19,7 +19,9 @@ import ./src/field { Field, Multiplier, residue_of }
 import ./src/gf2
 import ./src/logarithm { Logarithms }
 import ./src/mark as marks { Mark }
-import ./src/ring { Ring, Trapped, only_one_burst_explains, turns_change_nothing }
+import ./src/ring {
+  Ring, Trapped, only_one_burst_explains, ring_tells_bursts_apart, turns_change_nothing,
+}
 import ./src/sizing
 import ./src/tally as counts
 import ./src/wire
@@ -254,6 +256,7 @@ pub fn Code.mend(self, edit frame: [u8], edit tally: Tally) -> Burst? fails Fram
 
   claim (fails :wrong_size) == (frame.size != @frame_bytes())
   claim (fails :dead_wire) == @is_dead_wire(old frame)
+  claim if @has_long_burst(old frame) { fails }
 
   // A sealed frame reads as clean, and no other does.
   claim (succeeds and result is none) == @is_sealed(old frame)
@@ -321,6 +324,7 @@ pub fn Code.mend(self, edit frame: [u8], edit tally: Tally) -> Burst? fails Fram
 pub fn Code.locate(self, frame: [u8]) -> Burst? fails FrameError {
   claim (fails :wrong_size) == (frame.size != @frame_bytes())
   claim (fails :dead_wire) == @is_dead_wire(frame)
+  claim if @has_long_burst(frame) { fails }
   claim (succeeds and result is none) == @is_sealed(frame)
   claim if succeeds and result is some(burst) { @covers(burst) and @explains(burst, frame) }
   claim every burst: Burst {
@@ -336,6 +340,7 @@ pub fn Code.locate(self, frame: [u8]) -> Burst? fails FrameError {
   proof mark_comes_off(self, frame)
   prove found.ring == @ring_damage(frame)
   prove found.residue == residue_of(@field_damage(frame), @field.modulus)
+  proof if @has_long_burst(frame) { long_burst_is_unexplained(self, frame) }
   proof if @is_dead_wire(frame) { dead_wire_shows_in_one(self, frame) }
   prove every burst: Burst {
     if @explains(burst, frame) {
@@ -402,6 +407,27 @@ pub spec fn Code.is_dead_wire(self, frame: [u8]) -> Bool {
     and frame.size == @frame_bytes()
     and (wire.is_all(frame, 0, @frame_bits(), @order)
       or wire.is_all(frame, 1, @frame_bits(), @order))
+}
+
+// Whether this is a sealed frame after one burst that's too long to mend, but not to detect.
+pub spec fn Code.has_long_burst(self, frame: [u8]) -> Bool {
+  opaque
+
+  any sent: List<u8> {
+    any from: Size {
+      any to: Size {
+        @is_sealed(sent) and @differ_by_long_burst(sent, frame, from, to)
+      }
+    }
+  }
+}
+
+pub spec fn Code.differ_by_long_burst(self, a: [u8], b: [u8], from: Size, to: Size) -> Bool {
+  opaque
+
+  @burst_bits() < to - from <= @detect_bits()
+    and to <= @frame_bits()
+    and wire.damage_spans(a, b, from, to, @order)
 }
 
 // What's left of each remainder without the mark, which depends only on the damage.

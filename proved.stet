@@ -12,6 +12,7 @@ pub fn short_damage_is_undone(
   polynomials: Polynomials?,
   order: BitOrder,
   reject_dead_wire: Bool,
+  detect_bits: Int?,
   message: [u8],
   arrived: [u8],
   from: Size,
@@ -19,7 +20,9 @@ pub fn short_damage_is_undone(
 ) -> ProofOnly<Bool> {
   claim result
 
-  code = Code.new(frame_bits, burst_bits, polynomials, order, reject_dead_wire) catch _ {
+  code = Code.new(
+    frame_bits, burst_bits, polynomials, order, reject_dead_wire, detect_bits,
+  ) catch _ {
     return proof_only(true)
   }
 
@@ -38,6 +41,48 @@ pub fn short_damage_is_undone(
   proof_only(not is_short or (received == sent and received[..size] == message[..size]))
 }
 
+// If the bad bits span `from..to`, and that's too long to mend but no longer than was asked for or
+// the code says that it detects, the receiver rejects the frame, leaves it as it came and counts
+// it.
+pub fn long_damage_is_never_a_reading(
+  frame_bits: Int,
+  burst_bits: Int,
+  polynomials: Polynomials?,
+  order: BitOrder,
+  reject_dead_wire: Bool,
+  detect_bits: Int?,
+  message: [u8],
+  arrived: [u8],
+  from: Size,
+  to: Size,
+) -> ProofOnly<Bool> {
+  claim result
+
+  code = Code.new(
+    frame_bits, burst_bits, polynomials, order, reject_dead_wire, detect_bits,
+  ) catch _ {
+    return proof_only(true)
+  }
+
+  var sent = copy message
+  code.seal(edit sent) catch _ { return proof_only(true) }
+
+  spec is_long = burst_bits < to - from <= max(detect_bits else burst_bits, code.detect_bits())
+    and to <= frame_bits
+    and wire.damage_spans(sent, arrived, from, to, order)
+  prove if is_long { code.differ_by_long_burst(sent, arrived, from, to) }
+  prove if is_long { code.has_long_burst(arrived) }
+
+  var received = copy arrived, tally = Tally.new()
+  _ = code.mend(edit received, edit tally) catch _ {
+    return proof_only(
+      not is_long or (received == arrived and tally.unmendable + tally.dead_wire == 1)
+    )
+  }
+
+  proof_only(not is_long)
+}
+
 // If dead wires are to be rejected, a frame whose bits are all alike is refused as one, left as it
 // came, and counted.
 pub fn dead_wire_is_never_a_reading(
@@ -45,11 +90,19 @@ pub fn dead_wire_is_never_a_reading(
   burst_bits: Int,
   polynomials: Polynomials?,
   order: BitOrder,
+  detect_bits: Int?,
   arrived: [u8],
 ) -> ProofOnly<Bool> {
   claim result
 
-  code = Code.new(frame_bits, burst_bits, polynomials, order, reject_dead_wire: true) catch _ {
+  code = Code.new(
+    frame_bits,
+    burst_bits,
+    polynomials,
+    order,
+    reject_dead_wire: true,
+    detect_bits: detect_bits,
+  ) catch _ {
     return proof_only(true)
   }
 
@@ -70,6 +123,8 @@ pub fn ends_that_disagree_accept_nothing(
   frame_bits: Int,
   sender_burst_bits: Int,
   receiver_burst_bits: Int,
+  sender_detect_bits: Int?,
+  receiver_detect_bits: Int?,
   polynomials: Polynomials?,
   order: BitOrder,
   sender_rejects: Bool,
@@ -77,7 +132,9 @@ pub fn ends_that_disagree_accept_nothing(
 ) -> Bool {
   claim result
 
-  sender = Code.new(frame_bits, sender_burst_bits, polynomials, order, sender_rejects) catch _ {
+  sender = Code.new(
+    frame_bits, sender_burst_bits, polynomials, order, sender_rejects, sender_detect_bits,
+  ) catch _ {
     return true
   }
 
@@ -87,6 +144,7 @@ pub fn ends_that_disagree_accept_nothing(
     polynomials,
     order,
     not sender_rejects,
+    receiver_detect_bits,
   ) catch _ {
     return true
   }
@@ -99,4 +157,39 @@ pub fn ends_that_disagree_accept_nothing(
   _ = receiver.mend(edit frame, edit tally) catch _ { return true }
   proof firecode.other_mark_is_no_burst(sender, receiver, sent, frame)
   false
+}
+
+// Ends that differ only in what they mend and detect agree on which frames are sealed. So all that
+// `mend` claims of a sealed frame holds for one that the other end sealed.
+pub fn ends_can_mend_different_lengths(
+  frame_bits: Int,
+  sender_burst_bits: Int,
+  receiver_burst_bits: Int,
+  sender_detect_bits: Int?,
+  receiver_detect_bits: Int?,
+  polynomials: Polynomials?,
+  order: BitOrder,
+  reject_dead_wire: Bool,
+  frame: [u8],
+) -> ProofOnly<Bool> {
+  claim result
+
+  sender = Code.new(
+    frame_bits, sender_burst_bits, polynomials, order, reject_dead_wire, sender_detect_bits,
+  ) catch _ {
+    return proof_only(true)
+  }
+
+  receiver = Code.new(
+    frame_bits,
+    receiver_burst_bits,
+    sender.polynomials(),
+    order,
+    reject_dead_wire,
+    receiver_detect_bits,
+  ) catch _ {
+    return proof_only(true)
+  }
+
+  proof_only(sender.is_sealed(frame) == receiver.is_sealed(frame))
 }

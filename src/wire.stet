@@ -32,6 +32,13 @@ pub spec fn differ_only_in(a: [u8], b: [u8], from: Int, to: Int, order: BitOrder
   }
 }
 
+// Whether `from..to` runs from the first bit in which two frames differ to the last.
+pub spec fn damage_spans(a: [u8], b: [u8], from: Int, to: Int, order: BitOrder) -> Bool {
+  differ_only_in(a, b, from, to, order)
+    and bit_at(a, from, order) != bit_at(b, from, order)
+    and bit_at(a, to - 1, order) != bit_at(b, to - 1, order)
+}
+
 // Whether each of a frame's first bits is this one.
 pub spec fn is_all(frame: [u8], bit: u64, count: Int, order: BitOrder) -> Bool {
   opaque

@@ -29,15 +29,20 @@ pub spec fn damage(a: [u8], b: [u8], from: Int, to: Int, order: BitOrder) -> u64
 pub proof fn damage_is_a_pattern(a: [u8], b: [u8], from: Int, to: Int, order: BitOrder) {
   spec pattern = damage(a, b, from, to, order)
 
-  require from <= to <= from + 32, differ_only_in(a, b, from, to, order)
+  require from <= to <= from + 64, differ_only_in(a, b, from, to, order)
 
   claim differ_by(a, b, pattern, to - 1, order)
-  claim pattern.bit_width() <= to - from and pattern < 1 << 32
+  claim pattern.bit_width() <= to - from
+  claim if to - from <= 32 { pattern < 1 << 32 }
   claim if from == to { a == b }
   claim if from < to and bit_at(a, to - 1, order) != bit_at(b, to - 1, order) { pattern & 1 == 1 }
+  claim if from < to and bit_at(a, from, order) != bit_at(b, from, order) {
+    pattern.bit_width() == to - from
+  }
 
   unfold differ_only_in(a, b, from, to, order)
   if from == to { same_bits_are_same_bytes(a, b, a.size, order) }
+  bit_of_damage(a, b, from, to, from, order)
   bit_of_damage(a, b, from, to, to - 1, order)
   prove coefficient(pattern, 0) == pattern & 1 by bits
   prove every at in 0..8 * a.size {
@@ -50,7 +55,7 @@ pub proof fn damage_is_a_pattern(a: [u8], b: [u8], from: Int, to: Int, order: Bi
 proof fn bit_of_damage(a: [u8], b: [u8], from: Int, to: Int, at: Int, order: BitOrder) {
   spec pattern = damage(a, b, from, to, order)
 
-  require from <= to <= from + 32
+  require from <= to <= from + 64
   decreases to - from
 
   claim pattern.bit_width() <= to - from

@@ -256,18 +256,39 @@ pub proof fn only_one_burst_explains(
   require ring.explains(a, remainder, burst_bits), ring.explains(b, remainder, burst_bits)
   claim a == b
 
-  (low, high) = if a.offset <= b.offset { (a, b) } else { (b, a) }
-  (gap, m) = (high.offset - low.offset, ring.modulus())
-  algebra.shifts_add(high.pattern, gap, low.offset, m)
-  algebra.shift_cancels(shifted(high.pattern, gap, m), low.pattern, low.offset, m)
+  ring_tells_bursts_apart(a.pattern, a.offset, b.pattern, b.offset, ring.bits)
+}
+
+// Two bursts leave different remainders, unless their lengths add up to more than c + 1.
+pub proof fn ring_tells_bursts_apart(
+  a: u64,
+  a_offset: Size,
+  b: u64,
+  b_offset: Size,
+  bits: RingBits,
+) {
+  spec m = ring_of(bits)
+
+  require a & 1 == 1, b & 1 == 1, a.bit_width() + b.bit_width() - 1 <= bits
+  require a_offset < bits, b_offset < bits, shifted(a, a_offset, m) == shifted(b, b_offset, m)
+
+  claim a == b and a_offset == b_offset
+
+  (low, high) = if a_offset <= b_offset { (a, b) } else { (b, a) }
+  (offset, gap) = (min(a_offset, b_offset), (a_offset - b_offset).abs())
+  algebra.compare_degrees(a, m)
+  algebra.compare_degrees(b, m)
+  prove is_reduced(a, m) and is_reduced(b, m)
+  algebra.shifts_add(high, gap, offset, m)
+  algebra.shift_cancels(shifted(high, gap, m), low, offset, m)
 
   // Each pattern is a rotation of the other, and one of those rotations is too short to wrap.
-  if 0 < gap < burst_bits {
-    short_rotation_is_even(high.pattern, gap, ring.bits)
+  if gap > 0 and high.bit_width() + gap <= bits {
+    short_rotation_is_even(high, gap, bits)
   } else if gap > 0 {
-    turns_change_nothing(high.pattern, 1, ring.bits)
-    algebra.shifts_add(high.pattern, gap, ring.bits - gap, m)
-    short_rotation_is_even(low.pattern, ring.bits - gap, ring.bits)
+    turns_change_nothing(high, 1, bits)
+    algebra.shifts_add(high, gap, bits - gap, m)
+    short_rotation_is_even(low, bits - gap, bits)
   }
 }
 
