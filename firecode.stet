@@ -167,6 +167,24 @@ pub fn Code.for_data(
   reject_dead_wire: Bool = false,
   detect_bits: Int? = none,
 ) -> Code fails SetupError {
+  spec setup = sizing.Setup { burst_bits, polynomials, reject_dead_wire, detect_bits }
+
+  claim if succeeds {
+    result.frame_bits() % 8 == 0 and result.data_bytes() >= data_bytes
+  }
+
+  claim if succeeds { setup.is_shortest_for(data_bytes, result.frame_bytes()) }
+  claim every bytes: Int {
+    if 1 <= data_bytes <= setup.room(bytes) { succeeds }
+  }
+
+  claim if fails :data_out_of_range(most) {
+    setup.holds_at_most(most) and not 1 <= data_bytes <= most
+  }
+
+  claim never panics
+  claim terminates
+
   frame_bits = match polynomials {
     some(given) => sizing.fit_given(data_bytes, burst_bits, given, reject_dead_wire, detect_bits)
     none => sizing.fit_chosen(data_bytes, burst_bits, reject_dead_wire, detect_bits)

@@ -2,6 +2,7 @@
 // and no `Burst`, so a slip in how the other claims define those can't make it say less.
 
 import ./firecode { BitOrder, Code, Polynomials, Tally }
+import ./src/sizing
 import ./src/wire
 
 // Whatever happens to the bits in `from..to`, if that's no longer than the designed burst, the
@@ -192,4 +193,39 @@ pub fn ends_can_mend_different_lengths(
   }
 
   proof_only(sender.is_sealed(frame) == receiver.is_sealed(frame))
+}
+
+// If `Code.new` takes a frame of whole bytes that holds the data, `Code.for_data` finds one that
+// holds it and is no longer. If it's as long, it's the same code.
+pub fn no_frame_beats_the_sized_one(
+  data_bytes: Int,
+  frame_bits: Int,
+  burst_bits: Int,
+  polynomials: Polynomials?,
+  order: BitOrder,
+  reject_dead_wire: Bool,
+  detect_bits: Int?,
+) -> ProofOnly<Bool> {
+  claim result
+
+  tried = Code.new(
+    frame_bits, burst_bits, polynomials, order, reject_dead_wire, detect_bits,
+  ) catch _ {
+    return proof_only(true)
+  }
+
+  if frame_bits % 8 != 0 or not 1 <= data_bytes <= tried.data_bytes() { return proof_only(true) }
+  prove sizing.Setup { burst_bits, polynomials, reject_dead_wire, detect_bits }.room(frame_bits / 8)
+    == tried.data_bytes()
+
+  sized = Code.for_data(
+    data_bytes, burst_bits, polynomials, order, reject_dead_wire, detect_bits,
+  ) catch _ {
+    return proof_only(false)
+  }
+
+  proof_only(
+    sized.data_bytes() >= data_bytes
+      and (sized.frame_bits() < frame_bits or identical(sized, tried))
+  )
 }

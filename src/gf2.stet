@@ -1,8 +1,9 @@
 // Polynomials whose coefficients are bits. Bit i of a number is the coefficient of x^i, so adding
 // two of them is an exclusive or.
 
-part proofs/words
+part proofs/words, proofs/listed
 
+import arrays
 import ./algebra { is_reduced, reduced, share_no_factor, shifted, times }
 import ./primes
 

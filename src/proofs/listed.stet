@@ -1,0 +1,23 @@
+// Why each listed polynomial has the longest period that its degree allows.
+
+part of gf2
+
+type Measured { modulus: Modulus, shifts: Size? }
+  claim period(@modulus) == @shifts
+
+fn measure(modulus: Modulus) -> Measured { Measured { modulus, shifts: period(modulus) } }
+
+// A proof can't run `period`, but it can read what the build got from it.
+const measured: [Measured; max_degree] = arrays.map(lowest_primitives, measure)
+
+pub proof fn listed_is_primitive(of_degree: Int) {
+  require 1 <= of_degree <= max_degree
+  claim period(lowest_primitive(of_degree)) == (1 << of_degree) - 1
+
+  listed = measured[of_degree - 1]
+  prove listed.modulus == lowest_primitive(of_degree)
+  prove listed.shifts == (1 << of_degree) - 1
+  measured_period_is_true(listed)
+}
+
+proof fn measured_period_is_true(listed: Measured) { claim period(listed.modulus) == listed.shifts }
