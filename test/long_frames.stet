@@ -1,7 +1,11 @@
 // Mends bursts at the ends and the middle of frames that are as long as their polynomials allow,
-// and rejects dead wires of those lengths.
+// and rejects longer bursts there, and dead wires of those lengths.
 
 import firecode { Burst, Code, Polynomials, Tally }
+
+fn flip_run(edit frame: [u8], start: Size, length: Size) {
+  for bit in start..start + length { frame[bit / 8] ^= u8(0x80) >> (bit % 8) }
+}
 
 fn try_code(code: Code) {
   var frame = List.filled_by(code.frame_bytes(), at => u8.wrap(at * 157 + (at >> 11)))
@@ -12,11 +16,23 @@ fn try_code(code: Code) {
   length = code.burst_bits()
   last_start = code.frame_bits() - length
   for start in [0, last_start / 2, last_start] {
-    for bit in start..start + length { frame[bit / 8] ^= u8(0x80) >> (bit % 8) }
+    flip_run(edit frame, start, length)
     expected = Burst { start, length, pattern: u32((1 << length) - 1) }
     if code.mend(edit frame, edit tally) != expected or frame != sent {
       panic("a burst at bit {start} of {code.frame_bits()} wasn't mended")
     }
+  }
+
+  long = code.detect_bits()
+  if long == length { return }
+  for start in [0, (code.frame_bits() - long) / 2, code.frame_bits() - long] {
+    flip_run(edit frame, start, long)
+    _ = code.mend(edit frame, edit tally) catch _ {}
+    flip_run(edit frame, start, long)
+  }
+
+  if tally.unmendable != 3 or frame != sent {
+    panic("a burst of {long} bits in {code.frame_bits()} wasn't rejected")
   }
 }
 
@@ -30,6 +46,8 @@ fn main() {
   for reject_dead_wire in [false, true] {
     codes = [
       Code.new(3_014_633, 12, gsm, :high_first, reject_dead_wire),
+      Code.for_data(376_824, 4, gsm, :high_first, reject_dead_wire, detect_bits: 20),
+      Code.new(63 * ((1 << 17) - 1), 8, none, :high_first, reject_dead_wire, detect_bits: 56),
       Code.new(31 * ((1 << 16) - 1), 16, none, :high_first, reject_dead_wire),
       Code.new(47 * ((1 << 24) - 1), 24, none, :high_first, reject_dead_wire),
       Code.new((1 << 24) - 1 - Int(reject_dead_wire), 1, none, :high_first, reject_dead_wire),
