@@ -5,15 +5,16 @@
 import firecode { Code, Tally }
 import random
 
-const frame_bits = 128
+const reading_bytes = 10
 const burst_bits = 12
+const detect_bits = 24
 const frames = 10_000
 const mends_to_show = 3
 
 // Each bit in the run has an even chance of arriving wrong. Now and then a run is too long to mend.
 fn start_fan(edit frame: [u8], edit rng: random.Rng) {
-  length = if rng.chance(0.02) { 24 } else { 1 + rng.below(burst_bits) }
-  start = rng.below(frame_bits - length + 1)
+  length = if rng.chance(0.02) { detect_bits } else { 1 + rng.below(burst_bits) }
+  start = rng.below(8 * frame.size - length + 1)
   for bit in start..start + length {
     if rng.chance(0.5) { frame[bit / 8] ^= u8(1) << (bit % 8) }
   }
@@ -29,6 +30,9 @@ fn printable(bytes: [u8]) -> Text {
 
 fn print_tally(tally: Tally) {
   Console.print("\n{tally.clean} clean, {tally.mended()} mended, {tally.rejected} rejected")
+  Console.print("  {tally.unmendable} couldn't be mended")
+  Console.print("  {tally.dead_wire} came from a dead wire")
+  Console.print("  {tally.wrong_size} had the wrong size")
   Console.print("\nbits  bursts")
   for length in 1..=burst_bits {
     count = tally.bursts(length)
@@ -39,10 +43,16 @@ fn print_tally(tally: Tally) {
 }
 
 fn main() {
-  code = Code.new(frame_bits, burst_bits, order: :low_first, reject_dead_wire: true)
+  code = Code.for_data(
+    reading_bytes,
+    burst_bits,
+    order: :low_first,
+    reject_dead_wire: true,
+    detect_bits: detect_bits,
+  )
   Console.print("{code.data_bits()} data bits and {code.check_bits()} check bits in each frame\n")
 
-  var rng = random.new(1), tally = Tally.new(), wrong = 0, dead = 0
+  var rng = random.new(1), tally = Tally.new(), wrong = 0
   var frame = List.filled(code.frame_bytes(), u8(0))
   for _ in 0..frames {
     sent = reading(edit rng)
@@ -57,11 +67,7 @@ fn main() {
     arrived = printable(frame[..sent.size])
 
     // A real receiver would ask the probe again for a frame that's rejected.
-    burst = code.mend(edit frame, edit tally) catch e {
-      if e is :dead_wire { dead += 1 }
-      continue
-    }
-
+    burst = code.mend(edit frame, edit tally) catch _ { continue }
     mended = printable(frame[..sent.size])
     if mended != sent { wrong += 1 }
     if burst is some(found) and tally.mended() <= mends_to_show {
@@ -70,6 +76,5 @@ fn main() {
   }
 
   print_tally(tally)
-  Console.print("\n{dead} of the rejected frames came from a dead wire")
-  Console.print("{wrong} wrong readings got through")
+  Console.print("\n{wrong} wrong readings got through")
 }
