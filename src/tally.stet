@@ -46,7 +46,8 @@ pub fn add_counts(a: Int, b: Int) -> Int {
 // These aren't methods, so that they stay inside the package when Tally is passed out of it.
 pub fn count_clean(edit tally: Tally) { tally.clean = add_counts(tally.clean, 1) }
 
-pub fn count_rejected(edit tally: Tally, reason: FrameError) {
+// Without `inline`, each rejected frame would pay for a call.
+pub inline fn count_rejected(edit tally: Tally, reason: FrameError) {
   tally.rejected = add_counts(tally.rejected, 1)
   match reason {
     :wrong_size => tally.wrong_size = add_counts(tally.wrong_size, 1)
