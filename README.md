@@ -1,6 +1,6 @@
 # firecode
 
-Fire codes for sensor wires that share a shed with fan motors. Give it a frame length and a burst length, and it adds check bits that let the receiver find and mend any one run of bad bits of up to that length, in the data or in the check bits. It mends in place, from 2.25 KB of tables, and tallies the burst lengths that it sees.
+Fire codes for sensor wires that share a shed with fan motors. Give it the size of your data or your frame and a burst length, and it adds check bits that let the receiver find and mend any one run of bad bits of up to that length, in the data or in the check bits. It can also promise to reject longer runs, up to a length that you choose. It mends in place, from 2.25 KB of tables, and tallies the burst lengths that it sees and why frames were rejected.
 
 ## Using it
 Add this folder to your project with `stet add DIR shed/firecode`.
@@ -9,9 +9,16 @@ Add this folder to your project with `stet add DIR shed/firecode`.
 import shed/firecode { Code, Tally }
 
 fn main() {
-  code = Code.new(frame_bits: 128, burst_bits: 12, order: :low_first, reject_dead_wire: true)
+  // Mend up to 8 bits, and never be fooled by up to 24.
+  code = Code.for_data(
+    data_bytes: 10,
+    burst_bits: 8,
+    order: :low_first,
+    reject_dead_wire: true,
+    detect_bits: 24,
+  )
 
-  // The sender fills the first code.data_bytes() bytes, which is 11 here, and seals the frame.
+  // The sender fills the first 10 of the frame's 15 bytes, and seals it.
   var frame = List.filled(code.frame_bytes(), u8(0))
   frame[..10].copy_from("bin4 6.2 C")
   code.seal(edit frame)
@@ -33,16 +40,19 @@ demo/ simulates a night in the shed, and charts its bursts. Build and run it wit
 
 | Call | What it does |
 |-|-|
-| `Code.new(frame_bits, burst_bits)` | Builds a code for bursts of 1 to 32 bits, or fails with a `SetupError` such as `:frame_too_long(most)`. The frame includes its check bits, of which there are at least `3 * burst_bits - 1`. |
+| `Code.new(frame_bits, burst_bits)` | Builds a code for bursts of 1 to 32 bits, or fails with a `SetupError` such as `:frame_too_long(most)`. The frame includes its check bits, of which there are at least `2 * burst_bits + detect_bits - 1`. |
+| `Code.for_data(data_bytes, burst_bits)` | Builds the code that `Code.new` does for the shortest frame of whole bytes that holds your data. It takes the same options. If `data_bytes` is below 1 or no frame holds it, it fails with `:data_out_of_range(most)`, where `most` is 0 if no size is accepted. Other refusals come first. |
 | `…, order: :low_first` | Says that each byte's lowest bit is sent first, as on a UART or RS-485. The default is `:high_first`, as on SPI. **It has to match the wire,** or a burst that crosses two bytes isn't one run. |
 | `…, polynomials: Polynomials { ring_bits: 23, field: 0x2_0009 }` | Uses your own polynomials, here GSM's (x^23 + 1)(x^17 + x^3 + 1). |
 | `…, reject_dead_wire: true` | Rejects a frame of all zeros or all ones, as a cut or shorted wire gives. **Both ends need it.** The default is false. |
+| `…, detect_bits: 24` | Always rejects one burst that's too long to mend, up to this length. It can be from `burst_bits`, which is the default, to `64 - burst_bits`. The package then chooses a ring of `burst_bits + detect_bits - 1` bits, and your own needs at least that many. |
 | `code.seal(edit frame)` | Sets the check bits at the end of the frame. |
 | `code.mend(edit frame, edit tally)` | Returns the `Burst` that it undid, or none for a clean frame. Fails with one of the errors below. |
 | `code.locate(frame)` | Gives the same answer, and changes nothing. |
 | `tally.bursts(length)` | Counts the mended bursts of one length. A tally also has `clean`, `rejected`, `mended()` and `frames()`. |
+| `tally.wrong_size`, `tally.dead_wire`, `tally.unmendable` | Count the rejected frames by reason, and add up to `rejected`. `unmendable` is for `:not_a_burst` and `:outside_frame`. |
 
-A code also tells you its `frame_bits()`, `frame_bytes()`, `data_bits()`, `data_bytes()`, `check_bits()`, `burst_bits()` and `polynomials()`.
+A code also tells you its `frame_bits()`, `frame_bytes()`, `data_bits()`, `data_bytes()`, `check_bits()`, `burst_bits()` and `polynomials()`. Its `detect_bits()` is what it really promises, which with your own polynomials may be more than you asked for.
 
 | Error | What it means |
 |-|-|
@@ -51,12 +61,23 @@ A code also tells you its `frame_bits()`, `frame_bytes()`, `data_bits()`, `data_
 | `:not_a_burst` | The damage doesn't look like one burst within the designed length. |
 | `:outside_frame` | The damage has the pattern of such a burst, but no place that's wholly inside the frame fits it. It may fit no place outside either, so treat this as you do `:not_a_burst`. |
 
-**A longer burst, or two in one frame, can be mistaken for a short one and mended wrongly.** That's so of any such code, and designing for much longer bursts makes it rarer, though one bit longer may not. Of 128-bit frames of pure noise, about 1 in 4 get through a code for bursts of 4 bits, 1 in 540 for 8 bits, and 1 in 140,000 for 12.
+**Nothing is promised for a burst beyond `code.detect_bits()`, or for two in one frame.** Either can be mistaken for a short one and mended wrongly. That's so of any such code, and designing for much longer bursts makes it rarer, though one bit longer may not. Of 128-bit frames of pure noise, about 1 in 4 get through a code for bursts of 4 bits, 1 in 540 for 8 bits, and 1 in 140,000 for 12, if `detect_bits` is left out.
+
+**Where two fans often hit one frame, check bits are better spent on `burst_bits`** than on `detect_bits`. `Code.new(128, 12)` and `Code.new(128, 8, detect_bits: 20)` both have 35 check bits. In a simulation with two bursts of 1 to 8 bits in each frame, the first gave a wrong frame about 1 time in 2,100, and the second 1 in 360.
+
+**Both ends need the same polynomials.** The package's choice depends on `burst_bits` and `detect_bits`, so don't change those at just one end unless you name the polynomials. The check bits depend only on the frame's length and data, the polynomials, the bit order and `reject_dead_wire`. So a receiver can mend less and detect more, with no change to the probes that are already installed:
+
+```stet
+probes = Code.new(128, 12, order: :low_first)
+receiver = Code.new(probes.frame_bits(), 4, probes.polynomials(), order: :low_first)
+Console.print("detects {receiver.detect_bits()}")  // detects 20
+```
 
 **Without `reject_dead_wire`, a dead wire can pass for a frame.** All zeros is then always valid, and some codes mend all ones into a valid frame, as `Code.new(96, 8)` does. With it, both are rejected, and you can still send any data, even all zeros or all ones.
 - It changes the check bits. If only one end has it, and their polynomials are the same, every undamaged frame is rejected.
 - It costs no data bits, except that a ring of 1 bit covers a frame one bit shorter. So `Code.new(127, 1)` takes 9 check bits with it, and 8 without.
-- A wire that dies partway through a frame is just long damage, with no promise. So is a dead wire that picks up a burst.
+- A burst that's too long to mend can leave a frame of all zeros or all ones, which then counts as a dead wire.
+- A wire that dies partway through a frame is just long damage, with no promise beyond `code.detect_bits()`. So is a dead wire that picks up a burst.
 
 **Another device has to share more than the polynomials.** Without `reject_dead_wire`, the check bits are the plain remainder, and NOTES.md says how they're made with it. If a device inverts them, as GSM does, invert them yourself after `seal` and before `mend`.
 
@@ -64,6 +85,8 @@ A code also tells you its `frame_bits()`, `frame_bytes()`, `data_bits()`, `data_
 A sealed frame is a multiple of x^c + 1 (the ring) and of an irreducible polynomial (the field). One pass gives both remainders.
 1. The ring's remainder is rotated in a shift register until the burst is trapped at its low end. That gives the pattern, and its position modulo c.
 2. Dividing the field's remainder by that much of the answer leaves a power of x^c, whose exponent is the rest of the position. One lookup finds it in a frame of up to 64c bits, and each further 64c bits takes one multiplication and another lookup.
+
+Two different patterns can only leave the same remainder in the ring if their lengths add up to more than c + 1. So a trap for b bits never closes on a longer burst of up to c - b + 1, and detecting those takes no further step.
 
 With `reject_dead_wire`, a sealed frame leaves a fixed pair of remainders instead, which the receiver takes off first. A short burst always changes both remainders, so the pair is chosen to differ in just one from those of all zeros, and in just one from those of all ones.
 
@@ -76,15 +99,18 @@ These times are from bench/, on one core of an AMD EPYC. Setup takes 10 to 30 µ
 | 64 KB | 32 bits | 40 µs | 40 µs | 40 µs |
 
 ## What's proved
-These hold for every code that setup accepts, in both bit orders, with or without `reject_dead_wire`. The claims are in firecode.stet, and proved.stet has the whole trip from sender to receiver. The numbers are those of the rules in NOTES.md.
+These hold for every code that setup accepts, in both bit orders, with or without `reject_dead_wire` and `detect_bits`. The designed length is `burst_bits`. The claims are in firecode.stet, and proved.stet has the whole trip from sender to receiver. The numbers are those of the rules in NOTES.md.
 1. **Every burst within the designed length is mended.** Whatever happens to one such run of a sealed frame's bits, `mend` gives back the frame that was sent, and reports that burst.
 2. `seal` changes nothing but the check bits, and only refuses a buffer of the wrong size, which it leaves alone. What it seals reads as clean, and a clean frame is never changed.
 3. When `mend` reports a burst, that burst lies wholly inside the frame and is no longer than the designed length. Just its bad bits were flipped, and the frame now reads as clean. A rejected frame is left as it came.
-4. A code has the lengths, bit order and polynomials that were asked for. Setup accepts exactly the lengths and polynomials that meet Fire's conditions, fit the package's limits (one bit less for a ring of 1 bit with the option) and leave room for data. So it refuses a field polynomial that has factors, and a frame that's too long for the polynomials' true periods. Its test for factors never refuses a good polynomial. If it refuses a frame's length for your own polynomials, the length that it names is accepted. Left to choose, it takes a ring of 2b - 1 bits, and its listed polynomial of the least degree that would cover the frame.
+4. A code has the lengths, bit order and polynomials that were asked for, and detects at least the length that was asked for. Setup accepts exactly the lengths and polynomials that meet Fire's conditions, fit the package's limits (one bit less for a ring of 1 bit with the option) and leave room for data. So it refuses a field polynomial that has factors, and a frame that's too long for the polynomials' true periods. Its test for factors never refuses a good polynomial. If it refuses a frame's length for your own polynomials, the length that it names is accepted. Left to choose, it takes a ring of `burst_bits + detect_bits - 1` bits, and its listed polynomial of the least degree, from `burst_bits` up, that would cover the frame.
 5. A new tally's counts are all 0. Each call of `mend` adds one, under clean, rejected or its burst's length, and changes no other count. `mended()` and `frames()` are the sums of those counts.
 6. No call panics or loops forever, unless a tally reaches 2^63 frames. That's the one `panic` that `stet add` mentions. `seal` and `mend` never allocate.
 7. **With `reject_dead_wire`, a frame of all zeros or all ones fails with `:dead_wire`.** No other frame does, and none does without the option.
 8. A sealed frame is never taken for a dead wire, even after a burst within the designed length, since by 1 and 2 it's accepted.
+9. **One burst that's too long to mend, but no longer than `code.detect_bits()`, is always rejected** by `locate` and `mend`, wherever it falls in a sealed frame.
+10. A frame from `Code.for_data` is whole bytes and holds your data, and no shorter one that `Code.new` accepts would. It's the code that `Code.new` gives for that length. No size of 1 or more is refused if some such frame holds it, and `:data_out_of_range` names just the most that any does.
+11. Each rejected frame adds one to just one of `wrong_size`, `dead_wire` and `unmendable`: the first if its size is wrong, the second if it's a dead wire as in 7, and otherwise the third. `rejected` is always their sum.
 
 It's also proved that if only one end has the option, and both have the same frame length, bit order and polynomials, every undamaged frame is rejected.
 
@@ -93,7 +119,7 @@ Nothing is proved about how long a call takes, or how often damage beyond the de
 The proofs compare the code with a plain shift register that takes one bit at a time. That's defined in src/algebra.stet and src/wire.stet, and the lemmas are in src/proofs/.
 
 ## What's only tested
-- **That each listed polynomial is the lowest primitive one of its degree.** All 32 are compared with a search, and with SymPy's list. For every burst length, the choice is pinned at the first and last frame length of each degree, since it's part of the wire format.
+- **That each listed polynomial is the lowest primitive one of its degree.** The proofs show only that it's primitive. All 32 are compared with a search, and with SymPy's list. For every pair of lengths to mend and detect, the choice is pinned at the first and last frame length of each degree, since it's part of the wire format.
 - **That the bits on the wire are those that other devices expect.** The check bits are compared with plain long division and two published generators, and `:low_first` with mirrored bytes. With `reject_dead_wire`, they're compared with the recipe in NOTES.md, and with its examples, which a separate Python program gave.
 - Which `SetupError` a refusal gives, and that the other limits that refusals name can be met.
 - Whether a rejection says `:not_a_burst` or `:outside_frame`.
