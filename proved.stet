@@ -72,7 +72,6 @@ pub fn long_damage_is_never_a_reading(
     and to <= frame_bits
     and wire.damage_spans(sent, arrived, from, to, order)
   prove if is_long { code.differ_by_long_burst(sent, arrived, from, to) }
-  prove if is_long { code.has_long_burst(arrived) }
 
   var received = copy arrived, tally = Tally.new()
   _ = code.mend(edit received, edit tally) catch _ {

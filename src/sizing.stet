@@ -57,8 +57,6 @@ pub fn fit_given(
   most = max(0, longest / 8 - check_bytes)
   prove every bytes: Int {
     setup.room(bytes) == if bytes <= longest / 8 { max(0, bytes - check_bytes) } else { 0 }
-  } by {
-    unfold setup.room(bytes)
   }
 
   prove setup.room(longest / 8) == most

@@ -32,7 +32,6 @@ proof fn ring_sees_long_burst(code: Code, sent: [u8], frame: [u8], from: Size, t
   (bits, m) = (code.ring.bits, code.ring.modulus())
   (pattern, power) = (wire.damage(sent, frame, from, to, code.order), code.frame_bits() - to)
   wire.damage_is_a_pattern(sent, frame, from, to, code.order)
-  prove is_reduced(pattern, m)
   prove code.ring_damage(frame) == shifted(pattern, power, m) by {
     algebra.already_reduced(pattern, m)
     flip_adds_to_remainders(code, sent, frame, pattern, power)

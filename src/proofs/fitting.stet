@@ -39,10 +39,7 @@ proof fn least_degree_covers(setup: Setup, ring_bits: RingBits, bits: Int, from:
     least is some(degree) and degree <= other
   }
 
-  if from <= 32 {
-    unfold setup.longest(from, ring_bits)
-    least_degree_covers(setup, ring_bits, bits, from + 1, other)
-  }
+  if from <= 32 { least_degree_covers(setup, ring_bits, bits, from + 1, other) }
 }
 
 // A frame that holds more than the degrees below `end` can has the check bits of a higher one.
@@ -52,13 +49,7 @@ proof fn more_needs_a_higher_degree(setup: Setup, ring_bits: RingBits, end: Int,
     setup.room(bytes) > setup.most_below(end, ring_bits)
   claim end <= 32 and setup.room(bytes) + (ring_bits + end + 7) / 8 <= bytes
 
-  unfold setup.room(bytes)
   least_degree_covers(setup, ring_bits, 8 * bytes, setup.burst_bits, 0)
-  if design.least_degree(8 * bytes, ring_bits, setup.burst_bits, setup.reject_dead_wire)
-      is some(degree) {
-    prove setup.room(bytes) == bytes - (ring_bits + degree + 7) / 8
-    prove setup.room(bytes) <= setup.degree_room(degree, ring_bits)
-  }
 }
 
 proof fn degree_holds_its_room(setup: Setup, ring_bits: RingBits, degree: Int, data_bytes: Int) {
@@ -69,7 +60,6 @@ proof fn degree_holds_its_room(setup: Setup, ring_bits: RingBits, degree: Int, d
 
   claim setup.room(bytes) >= data_bytes
 
-  unfold setup.room(bytes)
   least_degree_covers(setup, ring_bits, 8 * bytes, setup.burst_bits, degree)
   if design.least_degree(8 * bytes, ring_bits, setup.burst_bits, setup.reject_dead_wire)
       is some(least) {
@@ -85,14 +75,7 @@ proof fn covering_degree_is_accepted(setup: Setup, ring_bits: RingBits, degree: 
 
   claim design.is_fire_code(bits, setup.burst_bits, pair, setup.reject_dead_wire, setup.detect_bits)
 
-  unfold setup.longest(degree, ring_bits)
   gf2.listed_is_primitive(degree)
-  dividing_period_adds_nothing((1 << degree) - 1, ring_bits)
-}
-
-proof fn dividing_period_adds_nothing(period: Int, ring_bits: RingBits) {
-  require 1 <= period < 1 << 32
-  claim if ring_bits % period == 0 { period / period.gcd(ring_bits) == 1 }
 }
 
 proof fn first_degree_is_shortest(setup: Setup, ring_bits: RingBits, degree: Int, data_bytes: Int) {
@@ -122,6 +105,7 @@ proof fn some_frame_holds_most(setup: Setup, ring_bits: RingBits, end: Int) {
   claim any bytes: Int { setup.room(bytes) >= most }
 
   if most == 0 {
+    // An empty frame is refused, so it holds nothing.
     prove setup.room(0) == 0
   } else if most == setup.most_below(end - 1, ring_bits) {
     some_frame_holds_most(setup, ring_bits, end - 1)

@@ -14,10 +14,7 @@ pub proof fn listed_is_primitive(of_degree: Int) {
   require 1 <= of_degree <= max_degree
   claim period(lowest_primitive(of_degree)) == (1 << of_degree) - 1
 
-  listed = measured[of_degree - 1]
-  prove listed.modulus == lowest_primitive(of_degree)
-  prove listed.shifts == (1 << of_degree) - 1
-  measured_period_is_true(listed)
+  measured_period_is_true(measured[of_degree - 1])
 }
 
 proof fn measured_period_is_true(listed: Measured) { claim period(listed.modulus) == listed.shifts }
