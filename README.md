@@ -112,7 +112,7 @@ These hold for every code that setup accepts, in both bit orders, with or withou
 10. A frame from `Code.for_data` is whole bytes and holds your data, and no shorter one that `Code.new` accepts would. It's the code that `Code.new` gives for that length. No size of 1 or more is refused if some such frame holds it, and `:data_out_of_range` names just the most that any does.
 11. Each rejected frame adds one to just one of `wrong_size`, `dead_wire` and `unmendable`: the first if its size is wrong, the second if it's a dead wire as in 7, and otherwise the third. `rejected` is always their sum.
 
-It's also proved that if only one end has the option, and both have the same frame length, bit order and polynomials, every undamaged frame is rejected.
+It's also proved that if only one end has `reject_dead_wire`, and both have the same frame length, bit order and polynomials, every undamaged frame is rejected. If they agree on the option too, they agree on which frames are sealed, whatever lengths each mends and detects. So the rules above hold for a receiver that mends less than its sender.
 
 Nothing is proved about how long a call takes, or how often damage beyond the design is mended wrongly. It's for the caller to give `tally.bursts` a length from 1 to 32, and any other panics.
 
