@@ -3,7 +3,6 @@
 
 part proofs/words, proofs/listed
 
-import arrays
 import ./algebra { is_reduced, reduced, share_no_factor, shifted, times }
 import ./primes
 

@@ -8,7 +8,7 @@ type Measured { modulus: Modulus, shifts: Size? }
 fn measure(modulus: Modulus) -> Measured { Measured { modulus, shifts: period(modulus) } }
 
 // A proof can't run `period`, but it can read what the build got from it.
-const measured: [Measured; max_degree] = arrays.map(lowest_primitives, measure)
+const measured: List<Measured> = lowest_primitives.map(measure)
 
 pub proof fn listed_is_primitive(of_degree: Int) {
   require 1 <= of_degree <= max_degree
