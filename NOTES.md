@@ -1,7 +1,9 @@
 # Notes
 
 ## Open questions about the spec
-None.
+**Should a frame that could be either a dead wire with a burst, or a sealed frame with a burst, be mended?** Today it is. The ticket on dead wires that pick up a burst asks for `:dead_wire`, but rules 1 and 8 ask for it to be mended, and the receiver can't tell which happened.
+- Take `Code.for_data(10, 8, order: :low_first, reject_dead_wire: true, detect_bits: 24)`. Zeros with 03 at byte 3 are also the sealed frame 00 00 00 03 00 00 80 3D 00 00 00 00 00 00 00, after a burst of 7 bits. In that code, 174 of the 29,182 dead wires with one burst are like this.
+- So such a dead wire still gives a false reading. Rejecting it would lose the true reading instead, and would need an exception to rules 1 and 8.
 
 ## Rules that must always hold
 1. One burst that's no longer than I designed for is always mended, wherever it falls, even in the check bits.
@@ -15,6 +17,8 @@ None.
 9. One burst that's too long to mend, but within the length that the code detects, never comes back as a clean or a mended frame, wherever it falls.
 10. A frame sized for my data holds it, and no shorter frame of whole bytes would.
 11. Each rejected frame is tallied once, under its true reason.
+12. When I ask for dead wires to be rejected, one that picked up a single burst within the designed length is never tallied as unmendable.
+13. `locate` and `mend` always give the same answer for the same frame.
 
 ## Other rules
 - A frame's length includes its check bits. It's counted in bits, as a burst is.
@@ -31,7 +35,8 @@ None.
 - A burst's length runs from its first bad bit to its last, and the bits between may be good.
 - A burst that wraps from the end of a frame to its start falls outside the frame.
 - A rejected frame is tallied under `wrong_size`, `dead_wire`, or `unmendable` for the other two errors. `rejected` is their sum.
-- With `reject_dead_wire`, a frame fails with `:dead_wire` just if its bits are all 0 or all 1, whatever its spare bits are. `:wrong_size` comes first. A burst that's too long to mend can leave such a frame, which then counts as a dead wire.
+- With `reject_dead_wire`, a frame fails with `:dead_wire` just if it can't be mended, and its bits are all 0 or all 1 apart from at most one burst of up to b bits, whatever d is. Its spare bits are ignored, and `:wrong_size` comes first. A burst that's too long to mend can leave such a frame, which then counts as a dead wire.
+- A dead wire's burst is measured as any other is, in the wire's bit order. It can fall in the check bits, but doesn't wrap from the end to the start.
 - If only one end has `reject_dead_wire`, and their polynomials are the same, every undamaged frame is rejected, even if they were designed for different bursts.
 - `reject_dead_wire` costs no data bits. With it, a ring of 1 bit covers a frame one bit shorter, and the package's choice and the lengths that refusals name follow that limit.
 
