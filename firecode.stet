@@ -40,7 +40,8 @@ FrameError is Shown {
       :wrong_size => "the frame has the wrong number of bytes"
       :not_a_burst => "the damage isn't a single burst that's short enough to mend"
       :outside_frame => "the damage looks like a burst, but not one that lies inside the frame"
-      :dead_wire => "the frame is all zeros or all ones, as from a cut or shorted wire"
+      :dead_wire => "the frame is all zeros or all ones, apart from at most one burst "
+        + "within the designed length, as from a cut or shorted wire"
     }
   }
 }
@@ -274,6 +275,7 @@ pub fn Code.mend(self, edit frame: [u8], edit tally: Tally) -> Burst? fails Fram
 
   claim (fails :wrong_size) == (frame.size != @frame_bytes())
   claim (fails :dead_wire) == @is_dead_wire(old frame)
+  claim if @is_quiet_dead_wire(old frame) { fails :dead_wire }
   claim if @has_long_burst(old frame) { fails }
 
   // A sealed frame reads as clean, and no other does.
@@ -342,6 +344,7 @@ pub fn Code.mend(self, edit frame: [u8], edit tally: Tally) -> Burst? fails Fram
 pub fn Code.locate(self, frame: [u8]) -> Burst? fails FrameError {
   claim (fails :wrong_size) == (frame.size != @frame_bytes())
   claim (fails :dead_wire) == @is_dead_wire(frame)
+  claim if @is_quiet_dead_wire(frame) { fails :dead_wire }
   claim if @has_long_burst(frame) { fails }
   claim (succeeds and result is none) == @is_sealed(frame)
   claim if succeeds and result is some(burst) { @covers(burst) and @explains(burst, frame) }
@@ -359,7 +362,7 @@ pub fn Code.locate(self, frame: [u8]) -> Burst? fails FrameError {
   prove found.ring == @ring_damage(frame)
   prove found.residue == residue_of(@field_damage(frame), @field.modulus)
   proof if @has_long_burst(frame) { long_burst_is_unexplained(self, frame) }
-  proof if @is_dead_wire(frame) { dead_wire_shows_in_one(self, frame) }
+  proof if @is_quiet_dead_wire(frame) { dead_wire_shows_in_one(self, frame) }
   prove every burst: Burst {
     if @explains(burst, frame) {
       found.ring != 0
@@ -372,14 +375,11 @@ pub fn Code.locate(self, frame: [u8]) -> Burst? fails FrameError {
 
   if left.ring == @mark.ring and left.residue == @mark_residue { return none }
 
-  // A burst that's short enough can't be a multiple of either polynomial. The mark makes a dead
-  // wire look like one that is, so no frame that can be mended has to be read again.
-  if found.ring == 0 or found.residue == 0 {
-    if @design.reject_dead_wire and wire.is_dead(frame, @frame_bits(), @order) { fail :dead_wire }
-    fail :not_a_burst
-  }
+  // A burst that's short enough can't be a multiple of either polynomial. The mark makes all zeros
+  // and all ones look like one that is.
+  if found.ring == 0 or found.residue == 0 { fail @dead_wire_or(:not_a_burst, frame) }
 
-  trapped = @ring.trap(found.ring, @design.burst_bits) else fail :not_a_burst
+  trapped = @ring.trap(found.ring, @design.burst_bits) else fail @dead_wire_or(:not_a_burst, frame)
   Trapped { pattern, offset } = trapped
   length = u64(pattern).bit_width()
 
@@ -402,13 +402,22 @@ pub fn Code.locate(self, frame: [u8]) -> Burst? fails FrameError {
     search_finds_burst(self, burst, frame, trapped, power, tried)
   }
 
-  turns = least_turns else fail :outside_frame
+  turns = least_turns else fail @dead_wire_or(:outside_frame, frame)
 
   // So a burst is kept inside the frame by the rejection above, and never by a panic below.
   prove turns * @ring.bits <= latest_start
   located = Burst { start: latest_start - turns * @ring.bits, length, pattern }
   proof found_burst_explains(self, located, frame, trapped, turns)
   located
+}
+
+// The error for a frame that can't be mended. It's only asked then, since a dead wire with a burst
+// can have the very bits of a sealed frame with another, and that has to be mended.
+fn Code.dead_wire_or(self, otherwise: FrameError, frame: [u8]) -> FrameError {
+  require frame.size == @frame_bytes()
+
+  is_dead = @design.reject_dead_wire and wire.is_dead(frame, @frame_bits(), @burst_bits(), @order)
+  if is_dead { :dead_wire } else { otherwise }
 }
 
 // Whether a frame has the right size, and leaves the mark's remainders. Unless the code rejects
@@ -419,8 +428,19 @@ pub spec fn Code.is_sealed(self, frame: [u8]) -> Bool {
     and @remainder_by(frame, @field.modulus) == @mark.field
 }
 
-// Whether the code rejects dead wires, and this is a frame of the right size from one.
+// Whether the code rejects dead wires, and this is a frame of the right size from one, with at most
+// one burst on it. A frame that could also be a sealed one with a burst on it doesn't count.
 pub spec fn Code.is_dead_wire(self, frame: [u8]) -> Bool {
+  @design.reject_dead_wire
+    and frame.size == @frame_bytes()
+    and (wire.is_nearly_all(frame, 0, @frame_bits(), @burst_bits(), @order)
+      or wire.is_nearly_all(frame, 1, @frame_bits(), @burst_bits(), @order))
+    and @is_unexplained(frame)
+}
+
+// Whether the code rejects dead wires, and this is a frame of the right size from one with no
+// burst.
+pub spec fn Code.is_quiet_dead_wire(self, frame: [u8]) -> Bool {
   @design.reject_dead_wire
     and frame.size == @frame_bytes()
     and (wire.is_all(frame, 0, @frame_bits(), @order)

@@ -46,6 +46,35 @@ pub spec fn is_all(frame: [u8], bit: u64, count: Int, order: BitOrder) -> Bool {
   every at in 0..count { bit_at(frame, at, order) == bit }
 }
 
+// Whether each of a frame's first bits is this one, apart from those in one run of `burst_bits`.
+pub spec fn is_nearly_all(
+  frame: [u8],
+  bit: u64,
+  count: Int,
+  burst_bits: Int,
+  order: BitOrder,
+) -> Bool {
+  opaque
+
+  any from: Int {
+    is_all_outside(frame, bit, count, from, from + burst_bits, order)
+  }
+}
+
+// Whether each of a frame's first bits is this one, apart from those in `from..to`.
+pub spec fn is_all_outside(
+  frame: [u8],
+  bit: u64,
+  count: Int,
+  from: Int,
+  to: Int,
+  order: BitOrder,
+) -> Bool {
+  opaque
+
+  every at in 0..count { from <= at < to or bit_at(frame, at, order) == bit }
+}
+
 pub spec fn coefficient(polynomial: u64, power: Int) -> u64 {
   opaque
 
@@ -112,22 +141,39 @@ pub fn first_bits(frame: [u8], byte: Size, count: Int, order: BitOrder) -> u64 {
   word
 }
 
-// Whether a frame's first bits are all 0 or all 1.
-pub fn is_dead(frame: [u8], count: Size, order: BitOrder) -> Bool {
+// Whether a frame's first bits are all 0 or all 1, apart from at most one run of `burst_bits`.
+pub fn is_dead(frame: [u8], count: Size, burst_bits: Size, order: BitOrder) -> Bool {
   require count <= 8 * frame.size
-  claim result == (is_all(frame, 0, count, order) or is_all(frame, 1, count, order))
+  claim result
+    == (is_nearly_all(frame, 0, count, burst_bits, order)
+      or is_nearly_all(frame, 1, count, burst_bits, order))
 
-  repeats(frame, 0, count, order) or repeats(frame, 0xff, count, order)
+  nearly_repeats(frame, 0, count, burst_bits, order)
+    or nearly_repeats(frame, 0xff, count, burst_bits, order)
 }
 
-fn repeats(frame: [u8], level: u8, count: Size, order: BitOrder) -> Bool {
+fn nearly_repeats(frame: [u8], level: u8, count: Size, burst_bits: Size, order: BitOrder) -> Bool {
   require count <= 8 * frame.size, level == 0 or level == 0xff
-  claim result == is_all(frame, u64(level & 1), count, order)
+  claim result == is_nearly_all(frame, u64(level & 1), count, burst_bits, order)
 
-  proof bytes_show_level(frame, level, count, order)
-  (bytes, odd_bits) = (count / 8, count % 8)
-  frame[..bytes].all(byte => byte == level)
-    and (odd_bits == 0 or in_memory_order(frame[bytes] ^ level, order) >> (8 - odd_bits) == 0)
+  // The run may as well start at the first odd bit. Any odd bit after it has to be a spare one.
+  first = next_odd_bit(frame, level, 0, order)
+  next_odd_bit(frame, level, first + burst_bits, order) >= count
+}
+
+// The position of the first bit from `from` on that differs from the level, or else the buffer's
+// end.
+fn next_odd_bit(frame: [u8], level: u8, from: Int, order: BitOrder) -> Size {
+  require from >= 0, level == 0 or level == 0xff
+
+  byte = from / 8
+  if byte >= frame.size { return 8 * frame.size }
+  odd = in_memory_order(frame[byte] ^ level, order) & (u8(0xff) >> (from % 8))
+  if odd != 0 { return 8 * byte + odd.leading_zeros() }
+
+  skipped = frame[byte + 1..].find_where(later => later != level) else return 8 * frame.size
+  found = byte + 1 + skipped
+  8 * found + in_memory_order(frame[found] ^ level, order).leading_zeros()
 }
 
 // Flips the bits of a pattern whose lowest bit is at the position `last`.

@@ -111,7 +111,7 @@ test "if only one end has it, any frame is rejected, whatever their burst length
     expect without.locate(frame) fails :not_a_burst
 
     without.seal(edit frame)
-    if plain.is_dead(plain.bits_of(frame)[..without.frame_bits()]) {
+    if plain.looks_dead(plain.bits_of(frame)[..without.frame_bits()], rejecting.burst_bits()) {
       expect rejecting.locate(frame) fails :dead_wire
     } else {
       expect rejecting.locate(frame) fails :not_a_burst
@@ -148,14 +148,30 @@ test "of all the buffers that a short code can be given, just the dead ones are 
   (frame_bits, burst_bits) = each((9, 1), (12, 2), (15, 3), (16, 4))
   order = each(BitOrder.all)
   code = Code.new(frame_bits, burst_bits, none, order, reject_dead_wire: true)
+
+  // These are the frames that a sender and at most one burst can give, which have to be accepted.
+  var readings = Set<Int>()
+  bursts = every_burst(code)
+  for data in 0..1 << code.data_bits() {
+    var sealed = in_order(u16(data << (16 - code.data_bits())).be_bytes(), order)
+    code.seal(edit sealed)
+    on_wire = in_order(sealed, order)
+    readings.add(plain.number(plain.bits_of(on_wire)[..frame_bits]))
+    for burst in bursts {
+      readings.add(plain.number(plain.bits_of(damaged(on_wire, burst))[..frame_bits]))
+    }
+  }
+
   for bits in 0..1 << 16 {
     var is_called_dead = false
     _ = code.locate(in_order(u16(bits).be_bytes(), order)) catch e {
       is_called_dead = e is :dead_wire
     }
 
-    sent = bits >> (16 - frame_bits)
-    expect is_called_dead == (sent == 0 or sent == (1 << frame_bits) - 1)
+    arrived = plain.bits_of(u16(bits).be_bytes())[..frame_bits]
+    expect is_called_dead
+      == (plain.looks_dead(arrived, burst_bits) and not readings.has(plain.number(arrived)))
+    if plain.looks_dead(arrived, 0) { expect is_called_dead }
   }
 }
 

@@ -16,7 +16,8 @@ fn rejects(code: Code, order: BitOrder, sent: [u8], start: Int, pattern: u64) ->
   var frame = in_order(on_wire, order)
   _ = code.mend(edit frame, edit tally) catch e {
     is_right = e is :not_a_burst | :outside_frame
-      or (e is :dead_wire and plain.is_dead(plain.bits_of(on_wire)[..code.frame_bits()]))
+      or (e is :dead_wire
+        and plain.looks_dead(plain.bits_of(on_wire)[..code.frame_bits()], code.burst_bits()))
     return is_right and frame == in_order(on_wire, order)
   }
 

@@ -16,7 +16,7 @@ proof fn mark_comes_off(code: Code, frame: [u8]) {
 }
 
 proof fn dead_wire_shows_in_one(code: Code, frame: [u8]) {
-  require code.is_dead_wire(frame)
+  require code.is_quiet_dead_wire(frame)
   claim (code.ring_damage(frame) == 0) != (code.field_damage(frame) == 0)
 
   bit: u64 = if wire.is_all(frame, 0, code.frame_bits(), code.order) { 0 } else { 1 }
