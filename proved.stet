@@ -84,7 +84,7 @@ pub fn long_damage_is_never_a_reading(
 }
 
 // If dead wires are to be rejected, a frame whose bits are all alike is refused as one, left as it
-// came, and counted.
+// came, and counted. No frame is called one unless its bits are alike apart from one short run.
 pub fn dead_wire_is_never_a_reading(
   frame_bits: Int,
   burst_bits: Int,
@@ -108,10 +108,18 @@ pub fn dead_wire_is_never_a_reading(
 
   spec is_dead = arrived.size == (frame_bits + 7) / 8
     and (wire.is_all(arrived, 0, frame_bits, order) or wire.is_all(arrived, 1, frame_bits, order))
+  spec looks_dead = arrived.size == (frame_bits + 7) / 8
+    and (wire.is_nearly_all(arrived, 0, frame_bits, burst_bits, order)
+      or wire.is_nearly_all(arrived, 1, frame_bits, burst_bits, order))
 
   var received = copy arrived, tally = Tally.new()
   _ = code.mend(edit received, edit tally) catch e {
-    return proof_only((e is :dead_wire) == is_dead and received == arrived and tally.rejected == 1)
+    return proof_only(
+      (e is :dead_wire) == looks_dead
+        and (looks_dead or not is_dead)
+        and received == arrived
+        and tally.rejected == 1
+    )
   }
 
   proof_only(not is_dead)

@@ -158,21 +158,44 @@ fn nearly_repeats(frame: [u8], level: u8, count: Size, burst_bits: Size, order: 
 
   // The run may as well start at the first odd bit. Any odd bit after it has to be a spare one.
   first = next_odd_bit(frame, level, 0, order)
-  next_odd_bit(frame, level, first + burst_bits, order) >= count
+  later = next_odd_bit(frame, level, first + burst_bits, order)
+  prove if later >= count {
+    is_all_outside(frame, u64(level & 1), count, first, first + burst_bits, order)
+  }
+
+  prove every from: Int {
+    if later < count {
+      not is_all_outside(frame, u64(level & 1), count, from, from + burst_bits, order)
+    }
+  } by {
+    unfold is_all_outside(frame, u64(level & 1), count, from, from + burst_bits, order)
+  }
+
+  later >= count
 }
 
 // The position of the first bit from `from` on that differs from the level, or else the buffer's
 // end.
 fn next_odd_bit(frame: [u8], level: u8, from: Int, order: BitOrder) -> Size {
   require from >= 0, level == 0 or level == 0xff
+  claim result <= 8 * frame.size
+  claim every at in from..result { bit_at(frame, at, order) == u64(level & 1) }
+  claim if result < 8 * frame.size {
+    result >= from and bit_at(frame, result, order) != u64(level & 1)
+  }
 
   byte = from / 8
   if byte >= frame.size { return 8 * frame.size }
   odd = in_memory_order(frame[byte] ^ level, order) & (u8(0xff) >> (from % 8))
+  proof byte_shows_odd_bit(frame, level, byte, from % 8, order)
   if odd != 0 { return 8 * byte + odd.leading_zeros() }
 
-  skipped = frame[byte + 1..].find_where(later => later != level) else return 8 * frame.size
-  found = byte + 1 + skipped
+  rest = frame[byte + 1..]
+  found = byte + 1 + (rest.find_where(later => later != level) else rest.size)
+  proof bytes_show_level(frame, level, byte + 1, found, order)
+  if found == frame.size { return 8 * found }
+
+  proof byte_shows_odd_bit(frame, level, found, 0, order)
   8 * found + in_memory_order(frame[found] ^ level, order).leading_zeros()
 }
 
