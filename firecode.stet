@@ -84,6 +84,7 @@ type Remainders { ring: u64, residue: u32 }
 // Builds a code for frames of `frame_bits`, including the check bits, that mends any one burst of
 // up to `burst_bits`. Leave out `polynomials` unless you have to match another device.
 // With `reject_dead_wire`, which both ends need, all zeros and all ones never pass for a frame.
+// After one short burst they're still called a dead wire, unless that frame can be mended.
 // A longer burst of up to `detect_bits` is always rejected. Left out, that's `burst_bits`.
 pub fn Code.new(
   frame_bits: Int,
@@ -445,6 +446,11 @@ pub spec fn Code.is_quiet_dead_wire(self, frame: [u8]) -> Bool {
     and frame.size == @frame_bytes()
     and (wire.is_all(frame, 0, @frame_bits(), @order)
       or wire.is_all(frame, 1, @frame_bits(), @order))
+}
+
+// Whether a frame is neither sealed, nor a sealed one after a burst that the code covers.
+spec fn Code.is_unexplained(self, frame: [u8]) -> Bool {
+  not @is_sealed(frame) and every burst: Burst { not @explains(burst, frame) }
 }
 
 // Whether this is a sealed frame after one burst that's too long to mend, but not to detect.

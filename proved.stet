@@ -125,6 +125,71 @@ pub fn dead_wire_is_never_a_reading(
   proof_only(not is_dead)
 }
 
+// Whatever happens to the bits in `from..to` of a dead wire, if that's no longer than the designed
+// burst, the frame is never clean or unmendable. It's counted as a dead wire and left as it came,
+// unless it's mended into a sealed frame, as `short_damage_is_undone` needs of some such frames.
+pub fn noisy_dead_wire_is_never_unmendable(
+  frame_bits: Int,
+  burst_bits: Int,
+  polynomials: Polynomials?,
+  order: BitOrder,
+  detect_bits: Int?,
+  dead: [u8],
+  arrived: [u8],
+  from: Size,
+  to: Size,
+) -> ProofOnly<Bool> {
+  claim result
+
+  code = Code.new(
+    frame_bits,
+    burst_bits,
+    polynomials,
+    order,
+    reject_dead_wire: true,
+    detect_bits: detect_bits,
+  ) catch _ {
+    return proof_only(true)
+  }
+
+  spec is_noisy = dead.size == (frame_bits + 7) / 8
+    and (wire.is_all(dead, 0, frame_bits, order) or wire.is_all(dead, 1, frame_bits, order))
+    and from <= to <= min(from + burst_bits, frame_bits)
+    and wire.differ_only_in(arrived, dead, from, to, order)
+  proof if is_noisy {
+    firecode.noisy_dead_wire_is_not_sealed(code, dead, arrived, from, to)
+    wire.short_damage_leaves_level(dead, arrived, frame_bits, from, to, burst_bits, order)
+  }
+
+  var received = copy arrived, tally = Tally.new()
+  mended = code.mend(edit received, edit tally) catch e {
+    return proof_only(
+      not is_noisy
+        or (e is :dead_wire
+          and received == arrived
+          and (tally.dead_wire, tally.unmendable) == (1, 0))
+    )
+  }
+
+  proof_only(
+    not is_noisy or (mended is not none and code.is_sealed(received) and tally.unmendable == 0)
+  )
+}
+
+// Both give the same burst, both find the frame clean, or both fail with the same error.
+pub fn locate_and_mend_agree(code: Code, arrived: [u8], edit tally: Tally) -> Bool {
+  claim result
+
+  var received = copy arrived
+  located = code.locate(arrived) catch expected {
+    _ = code.mend(edit received, edit tally) catch e { return e == expected }
+    return false
+  }
+
+  mended = code.mend(edit received, edit tally) catch _ { return false }
+  mended == located
+}
+
 // If just one end rejects dead wires, no undamaged frame gets through, whatever bursts each end was
 // designed for.
 pub fn ends_that_disagree_accept_nothing(

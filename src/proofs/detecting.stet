@@ -20,10 +20,6 @@ proof fn long_burst_is_unexplained(code: Code, frame: [u8]) {
   }
 }
 
-spec fn Code.is_unexplained(self, frame: [u8]) -> Bool {
-  not @is_sealed(frame) and every burst: Burst { not @explains(burst, frame) }
-}
-
 proof fn ring_sees_long_burst(code: Code, sent: [u8], frame: [u8], from: Size, to: Size) {
   require code.is_sealed(sent), code.differ_by_long_burst(sent, frame, from, to)
   claim code.is_unexplained(frame)

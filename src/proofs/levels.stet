@@ -57,6 +57,31 @@ proof fn first_difference(byte: u8, level: u8, skipped: Int, order: BitOrder) {
   claim if first < 8 { bit_of_byte(byte, first, order) != u64(level & 1) } by bits
 }
 
+pub proof fn short_damage_leaves_level(
+  dead: [u8],
+  arrived: [u8],
+  count: Int,
+  from: Int,
+  to: Int,
+  burst_bits: Int,
+  order: BitOrder,
+) {
+  require count <= 8 * dead.size, to <= from + burst_bits
+  require differ_only_in(arrived, dead, from, to, order)
+  claim arrived.size == dead.size
+  claim if is_all(dead, 0, count, order) { is_nearly_all(arrived, 0, count, burst_bits, order) }
+  claim if is_all(dead, 1, count, order) { is_nearly_all(arrived, 1, count, burst_bits, order) }
+
+  unfold differ_only_in(arrived, dead, from, to, order)
+  prove if is_all(dead, 0, count, order) {
+    is_all_outside(arrived, 0, count, from, from + burst_bits, order)
+  }
+
+  prove if is_all(dead, 1, count, order) {
+    is_all_outside(arrived, 1, count, from, from + burst_bits, order)
+  }
+}
+
 pub proof fn level_goes_in(frame: [u8], bit: u64, count: Int, order: BitOrder, m: u64) {
   require count >= 0, bit <= 1, is_all(frame, bit, count, order)
   decreases count

@@ -26,6 +26,28 @@ proof fn dead_wire_shows_in_one(code: Code, frame: [u8]) {
   wire.level_goes_in(frame, bit, code.frame_bits(), code.order, code.field.modulus)
 }
 
+// If it were sealed, undoing the damage would be a burst, and a burst shows in both remainders.
+internal proof fn noisy_dead_wire_is_not_sealed(
+  code: Code,
+  dead: [u8],
+  arrived: [u8],
+  from: Size,
+  to: Size,
+) {
+  require code.is_quiet_dead_wire(dead), wire.differ_only_in(arrived, dead, from, to, code.order)
+  require from <= to <= min(from + code.burst_bits(), code.frame_bits())
+  claim not code.is_sealed(arrived)
+
+  dead_wire_shows_in_one(code, dead)
+  short_damage_is_a_burst(code, arrived, dead, from, to, code.order)
+  prove every burst: Burst {
+    if code.differ_by(arrived, dead, burst) { not code.is_sealed(arrived) }
+  } by {
+    burst_explains_its_damage(code, arrived, burst, dead)
+    if code.explains(burst, dead) { burst_shows_in_both(code, burst, dead) }
+  }
+}
+
 // The two marks differ in just one remainder, and a burst changes both.
 internal proof fn other_mark_is_no_burst(sender: Code, receiver: Code, sent: [u8], mended: [u8]) {
   require sender.frame_bits() == receiver.frame_bits(), sender.order == receiver.order
