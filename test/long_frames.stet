@@ -1,5 +1,5 @@
 // Mends bursts at the ends and the middle of frames that are as long as their polynomials allow,
-// and rejects longer bursts there, and dead wires of those lengths.
+// and rejects longer bursts there, and dead wires of those lengths, with a burst and without.
 
 import firecode { Burst, Code, Polynomials, Tally }
 
@@ -41,6 +41,26 @@ fn try_dead_wire(code: Code, level: u8) {
   panic("a dead wire passed for a frame of {code.frame_bits()} bits")
 }
 
+// At full length, many of these are also a sealed frame after another burst, and so are mended.
+// A code without the option says which, once the option's constant is taken off the check bits.
+fn try_noisy_dead_wire(code: Code, level: u8) {
+  without = Code.new(code.frame_bits(), code.burst_bits(), code.polynomials())
+  var constant = List.filled(code.frame_bytes(), u8(0))
+  code.seal(edit constant)
+
+  length = code.burst_bits()
+  for start in [0, (code.frame_bits() - length) / 2, code.frame_bits() - length] {
+    var frame = List.filled(code.frame_bytes(), level), tally = Tally.new()
+    flip_run(edit frame, start, length)
+    unmarked = List.filled_by(frame.size, at => frame[at] ^ constant[at])
+    expected = without.locate(unmarked) catch _ { none }
+    mended = code.mend(edit frame, edit tally) catch _ { none }
+    if mended != expected or tally.dead_wire != Int(expected is none) {
+      panic("a dead wire with a burst at bit {start} of {code.frame_bits()} got the wrong answer")
+    }
+  }
+}
+
 fn main() {
   gsm = Polynomials { ring_bits: 23, field: 0x2_0009 }
   for reject_dead_wire in [false, true] {
@@ -57,6 +77,8 @@ fn main() {
       if reject_dead_wire {
         try_dead_wire(code, 0)
         try_dead_wire(code, 0xff)
+        try_noisy_dead_wire(code, 0)
+        try_noisy_dead_wire(code, 0xff)
       }
     }
   }
