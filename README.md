@@ -44,7 +44,7 @@ demo/ simulates a night in the shed, and charts its bursts. Build and run it wit
 | `Code.for_data(data_bytes, burst_bits)` | Builds the code that `Code.new` does for the shortest frame of whole bytes that holds your data. It takes the same options. If `data_bytes` is below 1 or no frame holds it, it fails with `:data_out_of_range(most)`, where `most` is 0 if no size is accepted. Other refusals come first. |
 | `…, order: :low_first` | Says that each byte's lowest bit is sent first, as on a UART or RS-485. The default is `:high_first`, as on SPI. **It has to match the wire,** or a burst that crosses two bytes isn't one run. |
 | `…, polynomials: Polynomials { ring_bits: 23, field: 0x2_0009 }` | Uses your own polynomials, here GSM's (x^23 + 1)(x^17 + x^3 + 1). |
-| `…, reject_dead_wire: true` | Rejects a frame of all zeros or all ones, as a cut or shorted wire gives. **Both ends need it.** The default is false. |
+| `…, reject_dead_wire: true` | Rejects a frame of all zeros or all ones, as a cut or shorted wire gives. One that has picked up a burst of up to `burst_bits` is a dead wire too, unless it can be mended. **Both ends need it.** The default is false. |
 | `…, detect_bits: 24` | Always rejects one burst that's too long to mend, up to this length. It can be from `burst_bits`, which is the default, to `64 - burst_bits`. The package then chooses a ring of `burst_bits + detect_bits - 1` bits, and your own needs at least that many. |
 | `code.seal(edit frame)` | Sets the check bits at the end of the frame. |
 | `code.mend(edit frame, edit tally)` | Returns the `Burst` that it undid, or none for a clean frame. Fails with one of the errors below. |
@@ -57,7 +57,7 @@ A code also tells you its `frame_bits()`, `frame_bytes()`, `data_bits()`, `data_
 | Error | What it means |
 |-|-|
 | `:wrong_size` | The buffer isn't `frame_bytes()` long. This comes first. |
-| `:dead_wire` | The code has `reject_dead_wire`, and the frame's bits are all 0 or all 1. Spare bits in its last byte are ignored. |
+| `:dead_wire` | The code has `reject_dead_wire`, and the frame's bits are all 0 or all 1, apart from at most one burst of up to `burst_bits`. Spare bits in its last byte are ignored. A frame that can be mended never gives this. |
 | `:not_a_burst` | The damage doesn't look like one burst within the designed length. |
 | `:outside_frame` | The damage has the pattern of such a burst, but no place that's wholly inside the frame fits it. It may fit no place outside either, so treat this as you do `:not_a_burst`. |
 
@@ -76,8 +76,11 @@ Console.print("detects {receiver.detect_bits()}")  // detects 20
 **Without `reject_dead_wire`, a dead wire can pass for a frame.** All zeros is then always valid, and some codes mend all ones into a valid frame, as `Code.new(96, 8)` does. With it, both are rejected, and you can still send any data, even all zeros or all ones.
 - It changes the check bits. If only one end has it, and their polynomials are the same, every undamaged frame is rejected.
 - It costs no data bits, except that a ring of 1 bit covers a frame one bit shorter. So `Code.new(127, 1)` takes 9 check bits with it, and 8 without.
-- A burst that's too long to mend can leave a frame of all zeros or all ones, which then counts as a dead wire.
-- A wire that dies partway through a frame is just long damage, with no promise beyond `code.detect_bits()`. So is a dead wire that picks up a burst.
+- A dead wire still picks up the fans, so it still counts as one after one burst of up to `burst_bits`, whatever the code detects. That burst is measured as any other is. It can be anywhere in the frame, but doesn't wrap from the end to the start.
+- A burst that's too long to mend can leave a sealed frame looking like a dead wire, and it then counts as one.
+- A wire that dies partway through a frame is just long damage, with no promise beyond `code.detect_bits()`. So is a dead wire that picks up a longer burst, or two.
+
+**A dead wire that picks up a burst can still pass for a reading.** Some such frames have the very bits of a sealed frame after a short burst, and those are always mended, since the receiver can't tell which happened. In the example at the top, that's 174 of the 29,182 dead wires with one burst. It's likelier in a longer frame: about 15% in `Code.new(2048, 8, reject_dead_wire: true)`, and 39% in `Code.new(279, 5, reject_dead_wire: true)`, which is as long as its polynomials allow. The rest fail with `:dead_wire`.
 
 **Another device has to share more than the polynomials.** Without `reject_dead_wire`, the check bits are the plain remainder, and NOTES.md says how they're made with it. If a device inverts them, as GSM does, invert them yourself after `seal` and before `mend`.
 
@@ -88,7 +91,7 @@ A sealed frame is a multiple of x^c + 1 (the ring) and of an irreducible polynom
 
 Two different patterns can only leave the same remainder in the ring if their lengths add up to more than c + 1. So a trap for b bits never closes on a longer burst of up to c - b + 1, and detecting those takes no further step.
 
-With `reject_dead_wire`, a sealed frame leaves a fixed pair of remainders instead, which the receiver takes off first. A short burst always changes both remainders, so the pair is chosen to differ in just one from those of all zeros, and in just one from those of all ones.
+With `reject_dead_wire`, a sealed frame leaves a fixed pair of remainders instead, which the receiver takes off first. A short burst always changes both remainders, so the pair is chosen to differ in just one from those of all zeros, and in just one from those of all ones. Only a frame that can't be mended is read again, to see if it's a dead wire.
 
 These times are from bench/, on one core of an AMD EPYC. Setup takes 10 to 30 µs. The longest frame for 32-bit bursts, 11 GB, was mended in 7 s.
 
@@ -106,11 +109,13 @@ These hold for every code that setup accepts, in both bit orders, with or withou
 4. A code has the lengths, bit order and polynomials that were asked for, and detects at least the length that was asked for. Setup accepts exactly the lengths and polynomials that meet Fire's conditions, fit the package's limits (one bit less for a ring of 1 bit with the option) and leave room for data. So it refuses a field polynomial that has factors, and a frame that's too long for the polynomials' true periods. Its test for factors never refuses a good polynomial. If it refuses a frame's length for your own polynomials, the length that it names is accepted. Left to choose, it takes a ring of `burst_bits + detect_bits - 1` bits, and its listed polynomial of the least degree, from `burst_bits` up, that would cover the frame.
 5. A new tally's counts are all 0. Each call of `mend` adds one, under clean, rejected or its burst's length, and changes no other count. `mended()` and `frames()` are the sums of those counts.
 6. No call panics or loops forever, unless a tally reaches 2^63 frames. That's the one `panic` that `stet add` mentions. `seal` and `mend` never allocate.
-7. **With `reject_dead_wire`, a frame of all zeros or all ones fails with `:dead_wire`.** No other frame does, and none does without the option.
+7. **With `reject_dead_wire`, a frame of all zeros or all ones fails with `:dead_wire`.** So does one that's like that apart from one burst within the designed length, unless it's also a sealed frame after such a burst, which is mended by 1. No other frame does, and none does without the option.
 8. A sealed frame is never taken for a dead wire, even after a burst within the designed length, since by 1 and 2 it's accepted.
 9. **One burst that's too long to mend, but no longer than `code.detect_bits()`, is always rejected** by `locate` and `mend`, wherever it falls in a sealed frame.
 10. A frame from `Code.for_data` is whole bytes and holds your data, and no shorter one that `Code.new` accepts would. It's the code that `Code.new` gives for that length. No size of 1 or more is refused if some such frame holds it, and `:data_out_of_range` names just the most that any does.
 11. Each rejected frame adds one to just one of `wrong_size`, `dead_wire` and `unmendable`: the first if its size is wrong, the second if it's a dead wire as in 7, and otherwise the third. `rejected` is always their sum.
+12. With `reject_dead_wire`, a dead wire that picked up one burst within the designed length is never tallied as unmendable, or as clean. It's counted under `dead_wire` or mended, as in 7.
+13. `locate` and `mend` give the same answer for any frame: the same burst, none, or the same error.
 
 It's also proved that if only one end has `reject_dead_wire`, and both have the same frame length, bit order and polynomials, every undamaged frame is rejected. If they agree on the option too, they agree on which frames are sealed, whatever lengths each mends and detects. So the rules above hold for a receiver that mends less than its sender.
 
@@ -123,5 +128,6 @@ The proofs compare the code with a plain shift register that takes one bit at a 
 - **That the bits on the wire are those that other devices expect.** The check bits are compared with plain long division and two published generators, and `:low_first` with mirrored bytes. With `reject_dead_wire`, they're compared with the recipe in NOTES.md, and with its examples, which a separate Python program gave.
 - Which `SetupError` a refusal gives, and that the other limits that refusals name can be met.
 - Whether a rejection says `:not_a_burst` or `:outside_frame`.
+- How many dead wires with a burst are mended. A test counts them for the example at the top, and the other two shares were measured once.
 
 The proved rules are tested too, on every burst in several small codes, on random codes, and on frames of full length up to 98 MB.
