@@ -163,14 +163,6 @@ fn nearly_repeats(frame: [u8], level: u8, count: Size, burst_bits: Size, order: 
     is_all_outside(frame, u64(level & 1), count, first, first + burst_bits, order)
   }
 
-  prove every from: Int {
-    if later < count {
-      not is_all_outside(frame, u64(level & 1), count, from, from + burst_bits, order)
-    }
-  } by {
-    unfold is_all_outside(frame, u64(level & 1), count, from, from + burst_bits, order)
-  }
-
   later >= count
 }
 

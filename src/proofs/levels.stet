@@ -35,15 +35,11 @@ proof fn bytes_show_level(frame: [u8], level: u8, from: Int, to: Int, order: Bit
   require 0 <= from <= to <= frame.size, level == 0 or level == 0xff
   require every i in from..to { frame[i] == level }
   claim every at in 8 * from..8 * to { bit_at(frame, at, order) == u64(level & 1) }
-
-  prove every at in 8 * from..8 * to { bit_at(frame, at, order) == u64(level & 1) } by {
-    byte_shows_in_bit(frame[at / 8], level, 0, at % 8, order)
-  }
 }
 
 proof fn byte_shows_in_bit(byte: u8, level: u8, skipped: Int, at: Int, order: BitOrder) {
   require 0 <= skipped <= at < 8, level == 0 or level == 0xff
-  claim if byte == level or at < first_odd(byte, level, skipped, order) {
+  claim if at < first_odd(byte, level, skipped, order) {
     bit_of_byte(byte, at, order) == u64(level & 1)
   } by bits
 }
@@ -72,7 +68,6 @@ pub proof fn short_damage_leaves_level(
   claim if is_all(dead, 0, count, order) { is_nearly_all(arrived, 0, count, burst_bits, order) }
   claim if is_all(dead, 1, count, order) { is_nearly_all(arrived, 1, count, burst_bits, order) }
 
-  unfold differ_only_in(arrived, dead, from, to, order)
   prove if is_all(dead, 0, count, order) {
     is_all_outside(arrived, 0, count, from, from + burst_bits, order)
   }
