@@ -78,9 +78,18 @@ Console.print("detects {receiver.detect_bits()}")  // detects 20
 - It costs no data bits, except that a ring of 1 bit covers a frame one bit shorter. So `Code.new(127, 1)` takes 9 check bits with it, and 8 without.
 - A dead wire still picks up the fans, so it still counts as one after one burst of up to `burst_bits`, whatever the code detects. That burst is measured as any other is. It can be anywhere in the frame, but doesn't wrap from the end to the start.
 - A burst that's too long to mend can leave a sealed frame looking like a dead wire, and it then counts as one.
-- A wire that dies partway through a frame is just long damage, with no promise beyond `code.detect_bits()`. So is a dead wire that picks up a longer burst, or two.
+- A wire that dies partway through a frame is just long damage, with no promise beyond `code.detect_bits()`.
+- Nothing is promised for a dead wire that picks up two bursts, or one that's longer than `burst_bits`, even within `code.detect_bits()`. It may be mended, or even read as clean.
 
-**A dead wire that picks up a burst can still pass for a reading.** Some such frames have the very bits of a sealed frame after a short burst, and those are always mended, since the receiver can't tell which happened. In the example at the top, that's 174 of the 29,182 dead wires with one burst. It's likelier in a longer frame: about 15% in `Code.new(2048, 8, reject_dead_wire: true)`, and 39% in `Code.new(279, 5, reject_dead_wire: true)`, which is as long as its polynomials allow. The rest fail with `:dead_wire`.
+**A dead wire that picks up a burst can still pass for a reading.** Some such frames have the very bits of a sealed frame after a short burst, and those are always mended, since the receiver can't tell which happened. The rest fail with `:dead_wire`. The share that's mended varies widely, and can be most of them if `burst_bits` is small, even in a short frame.
+
+| Code, with `reject_dead_wire` | Dead wires with one short burst that are mended |
+|-|-|
+| The example at the top | 0.6% (174 of 29,182) |
+| `Code.new(2048, 8)` | 15% |
+| `Code.new(279, 5)` | 39% |
+| `Code.for_data(10, 4)` | 66% |
+| `Code.new(270, 5)` | 92% |
 
 **Another device has to share more than the polynomials.** Without `reject_dead_wire`, the check bits are the plain remainder, and NOTES.md says how they're made with it. If a device inverts them, as GSM does, invert them yourself after `seal` and before `mend`.
 
@@ -105,21 +114,26 @@ These times are from bench/, on one core of an AMD EPYC. Setup takes 10 to 30 µ
 These hold for every code that setup accepts, in both bit orders, with or without `reject_dead_wire` and `detect_bits`. The designed length is `burst_bits`. The claims are in firecode.stet, and proved.stet has the whole trip from sender to receiver. The numbers are those of the rules in NOTES.md.
 1. **Every burst within the designed length is mended.** Whatever happens to one such run of a sealed frame's bits, `mend` gives back the frame that was sent, and reports that burst.
 2. `seal` changes nothing but the check bits, and only refuses a buffer of the wrong size, which it leaves alone. What it seals reads as clean, and a clean frame is never changed.
-3. When `mend` reports a burst, that burst lies wholly inside the frame and is no longer than the designed length. Just its bad bits were flipped, and the frame now reads as clean. A rejected frame is left as it came.
-4. A code has the lengths, bit order and polynomials that were asked for, and detects at least the length that was asked for. Setup accepts exactly the lengths and polynomials that meet Fire's conditions, fit the package's limits (one bit less for a ring of 1 bit with the option) and leave room for data. So it refuses a field polynomial that has factors, and a frame that's too long for the polynomials' true periods. Its test for factors never refuses a good polynomial. If it refuses a frame's length for your own polynomials, the length that it names is accepted. Left to choose, it takes a ring of `burst_bits + detect_bits - 1` bits, and its listed polynomial of the least degree, from `burst_bits` up, that would cover the frame.
+3. When `mend` reports a burst, that burst lies wholly inside the frame and is no longer than the designed length. Only the bits that it reports were flipped, and the frame now reads as clean. That needn't be the frame that was sent, if the damage was more than rules 1 and 9 cover. A rejected frame is left as it came.
+4. Setup accepts exactly the lengths and polynomials that make a Fire code, fit the package's limits and leave room for data. So it refuses a field polynomial that has factors, and a frame that's too long for its polynomials.
+   - The code has the lengths, bit order and polynomials that you asked for, and detects at least the length that you asked for.
+   - If setup refuses a frame's length for your own polynomials, the length that it names is accepted.
+   - Left to choose, it takes a ring of `burst_bits + detect_bits - 1` bits. It has one field polynomial listed for each degree, and takes the first that covers the frame, from degree `burst_bits` up.
 5. A new tally's counts are all 0. Each call of `mend` adds one, under clean, rejected or its burst's length, and changes no other count. `mended()` and `frames()` are the sums of those counts.
-6. No call panics or loops forever, unless a tally reaches 2^63 frames. That's the one `panic` that `stet add` mentions. `seal` and `mend` never allocate.
-7. **With `reject_dead_wire`, a frame of all zeros or all ones fails with `:dead_wire`.** So does one that's like that apart from one burst within the designed length, unless it's also a sealed frame after such a burst, which is mended by 1. No other frame does, and none does without the option.
-8. A sealed frame is never taken for a dead wire, even after a burst within the designed length, since by 1 and 2 it's accepted.
+6. No call loops forever, and nothing that arrives on the wire causes a panic. A call only panics if you give `tally.bursts` a length outside 1 to 32, or if a tally reaches 2^63 frames, which is the `panic` that `stet add` mentions. `seal` and `mend` never allocate.
+7. **With `reject_dead_wire`, a frame of all zeros or all ones fails with `:dead_wire`.** It still does after one burst within the designed length, unless a sealed frame with such a burst could have the same bits. Then it's mended into a false reading, which is common in some codes (see the table of dead wires above). No other frame fails with `:dead_wire`, and none does without the option.
+8. A sealed frame that arrives undamaged, or with one burst within the designed length, is never taken for a dead wire.
 9. **One burst that's too long to mend, but no longer than `code.detect_bits()`, is always rejected** by `locate` and `mend`, wherever it falls in a sealed frame.
 10. A frame from `Code.for_data` is whole bytes and holds your data, and no shorter one that `Code.new` accepts would. It's the code that `Code.new` gives for that length. No size of 1 or more is refused if some such frame holds it, and `:data_out_of_range` names just the most that any does.
-11. Each rejected frame adds one to just one of `wrong_size`, `dead_wire` and `unmendable`: the first if its size is wrong, the second if it's a dead wire as in 7, and otherwise the third. `rejected` is always their sum.
-12. With `reject_dead_wire`, a dead wire that picked up one burst within the designed length is never tallied as unmendable, or as clean. It's counted under `dead_wire` or mended, as in 7.
+11. Each rejected frame adds one to just one of `wrong_size`, `dead_wire` and `unmendable`: the first if its size is wrong, the second if it's a dead wire as in rule 7, and otherwise the third. `rejected` is always their sum.
+12. With `reject_dead_wire`, a dead wire that picked up one burst within the designed length is never tallied as unmendable, or as clean. It's counted under `dead_wire` or mended, as in rule 7.
 13. `locate` and `mend` give the same answer for any frame: the same burst, none, or the same error.
 
-It's also proved that if only one end has `reject_dead_wire`, and both have the same frame length, bit order and polynomials, every undamaged frame is rejected. If they agree on the option too, they agree on which frames are sealed, whatever lengths each mends and detects. So the rules above hold for a receiver that mends less than its sender.
+Two more things are proved of ends that have the same frame length, bit order and polynomials.
+- If only one has `reject_dead_wire`, every undamaged frame is rejected. A damaged one can still be mended wrongly.
+- If both have it, or neither does, they agree on which frames are sealed. So a receiver can mend less than its sender, and the rules above hold for the receiver's own lengths.
 
-Nothing is proved about how long a call takes, or how often damage beyond the design is mended wrongly. It's for the caller to give `tally.bursts` a length from 1 to 32, and any other panics.
+Nothing is proved about how long a call takes, or how often damage beyond the design is mended wrongly.
 
 The proofs compare the code with a plain shift register that takes one bit at a time. That's defined in src/algebra.stet and src/wire.stet, and the lemmas are in src/proofs/.
 
@@ -128,6 +142,6 @@ The proofs compare the code with a plain shift register that takes one bit at a 
 - **That the bits on the wire are those that other devices expect.** The check bits are compared with plain long division and two published generators, and `:low_first` with mirrored bytes. With `reject_dead_wire`, they're compared with the recipe in NOTES.md, and with its examples, which a separate Python program gave.
 - Which `SetupError` a refusal gives, and that the other limits that refusals name can be met.
 - Whether a rejection says `:not_a_burst` or `:outside_frame`.
-- How many dead wires with a burst are mended. A test counts them for the example at the top, and the other two shares were measured once.
+- How many dead wires with a burst are mended. A test counts them for the example at the top, and the other shares were measured once.
 
 The proved rules are tested too, on every burst in several small codes, on random codes, and on frames of full length up to 98 MB.
