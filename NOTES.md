@@ -1,9 +1,7 @@
 # Notes
 
 ## Open questions about the spec
-**Should a frame that could be either a dead wire with a burst, or a sealed frame with a burst, be mended?** Today it is. The ticket on dead wires that pick up a burst asks for `:dead_wire`, but rules 1 and 8 ask for it to be mended, and the receiver can't tell which happened.
-- Take `Code.for_data(10, 8, order: :low_first, reject_dead_wire: true, detect_bits: 24)`. Zeros with 03 at byte 3 are also the sealed frame 00 00 00 03 00 00 80 3D 00 00 00 00 00 00 00, after a burst of 7 bits. In that code, 174 of the 29,182 dead wires with one burst are like this.
-- So such a dead wire still gives a false reading. Rejecting it would lose the true reading instead, and would need an exception to rules 1 and 8.
+None.
 
 ## Rules that must always hold
 1. One burst that's no longer than I designed for is always mended, wherever it falls, even in the check bits.
@@ -19,6 +17,9 @@
 11. Each rejected frame is tallied once, under its true reason.
 12. When I ask for dead wires to be rejected, one that picked up a single burst within the designed length is never tallied as unmendable.
 13. `locate` and `mend` always give the same answer for the same frame.
+14. A frame with the bits of a sealed one is clean, and one with the bits of a sealed one after a designed burst is mended, whatever really happened on the wire.
+15. When a code says that it rejects inverted frames, or slipped ones, none ever comes back as a clean or a mended frame.
+16. When it says that it doesn't, some such frame really does get through.
 
 ## Other rules
 - A frame's length includes its check bits. It's counted in bits, as a burst is.
@@ -39,6 +40,8 @@
 - A dead wire's burst is measured as any other is, in the wire's bit order. It can fall in the check bits, but doesn't wrap from the end to the start.
 - If only one end has `reject_dead_wire`, and their polynomials are the same, every undamaged frame is rejected, even if they were designed for different bursts.
 - `reject_dead_wire` costs no data bits. With it, a ring of 1 bit covers a frame one bit shorter, and the package's choice and the lengths that refusals name follow that limit.
+- An inverted frame is a sealed one with all of its bits flipped. A slipped one is read one bit late or one bit early. Late, its first bit is lost, and either bit may follow its last. Early, either bit may come first, and its last is lost.
+- `rejects_inverted` and `rejects_bit_slip` go by the wire's bit order, ignore spare bits, and are about frames with no other damage. Any error counts as a rejection, even `:dead_wire`.
 
 ### How the check bits are made
 This is the wire format, so it can never change. Polynomials are over GF(2), and in hex, bit i is the coefficient of x^i. A frame of n bits is a polynomial whose first bit on the wire is the coefficient of x^(n - 1). The ring is x^c + 1, the field is p, of degree m, and the check bits are the frame's last c + m.
