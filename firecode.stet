@@ -81,6 +81,9 @@ pub type Code {
 
 type Remainders { ring: u64, residue: u32 }
 
+// What a fault adds to a sealed frame's two remainders.
+type Damage { ring: u64, field: u64 }
+
 // Builds a code for frames of `frame_bits`, including the check bits, that mends any one burst of
 // up to `burst_bits`. Leave out `polynomials` unless you have to match another device.
 // With `reject_dead_wire`, which both ends need, all zeros and all ones never pass for a frame.
@@ -365,22 +368,41 @@ pub fn Code.locate(self, frame: [u8]) -> Burst? fails FrameError {
   proof if @has_long_burst(frame) { long_burst_is_unexplained(self, frame) }
   proof if @is_quiet_dead_wire(frame) { dead_wire_shows_in_one(self, frame) }
   prove every burst: Burst {
-    if @explains(burst, frame) {
+    if @explains(burst, frame) { found.ring != 0 }
+  } by {
+    burst_shows_in_both(self, burst, @damage_to(frame))
+  }
+
+  if left.ring == @mark.ring and left.residue == @mark_residue { return none }
+  @burst_behind(found, proof_only(@damage_to(frame))) catch e { fail @dead_wire_or(e, frame) }
+}
+
+// Finds the burst that does this damage, from the remainders that it leaves.
+inline fn Code.burst_behind(self, found: Remainders, damage: ProofOnly<Damage>) -> Burst
+    fails FrameError {
+  proved require @can_hold(damage), found.ring == damage.ring
+  proved require found.residue == residue_of(damage.field, @field.modulus)
+  claim if fails { (fails :not_a_burst) or (fails :outside_frame) }
+  claim if succeeds { @causes(result, damage) }
+  claim every burst: Burst {
+    if @causes(burst, damage) { succeeds and result == burst }
+  }
+
+  prove every burst: Burst {
+    if @causes(burst, damage) {
       found.ring != 0
         and found.residue != 0
         and @ring.explains(@as_trapped(burst), found.ring, @design.burst_bits)
     }
   } by {
-    burst_shows_in_both(self, burst, frame)
+    burst_shows_in_both(self, burst, damage)
   }
-
-  if left.ring == @mark.ring and left.residue == @mark_residue { return none }
 
   // A burst that's short enough can't be a multiple of either polynomial. The mark makes all zeros
   // and all ones look like one that is.
-  if found.ring == 0 or found.residue == 0 { fail @dead_wire_or(:not_a_burst, frame) }
+  if found.ring == 0 or found.residue == 0 { fail :not_a_burst }
 
-  trapped = @ring.trap(found.ring, @design.burst_bits) else fail @dead_wire_or(:not_a_burst, frame)
+  trapped = @ring.trap(found.ring, @design.burst_bits) else fail :not_a_burst
   Trapped { pattern, offset } = trapped
   length = u64(pattern).bit_width()
 
@@ -393,22 +415,22 @@ pub fn Code.locate(self, frame: [u8]) -> Burst? fails FrameError {
   latest_start = @frame_bits() - offset - length
   least_turns = @turns.find(power, latest_start / @ring.bits)
   prove every burst: Burst {
-    if @explains(burst, frame) {
+    if @causes(burst, damage) {
       least_turns is some(turns)
         and burst.pattern == pattern
         and burst.start == latest_start - turns * @ring.bits
     }
   } by {
     tried = least_turns else (latest_start / @ring.bits + 1)
-    search_finds_burst(self, burst, frame, trapped, power, tried)
+    search_finds_burst(self, burst, damage, trapped, power, tried)
   }
 
-  turns = least_turns else fail @dead_wire_or(:outside_frame, frame)
+  turns = least_turns else fail :outside_frame
 
   // So a burst is kept inside the frame by the rejection above, and never by a panic below.
   prove turns * @ring.bits <= latest_start
   located = Burst { start: latest_start - turns * @ring.bits, length, pattern }
-  proof found_burst_explains(self, located, frame, trapped, turns)
+  proof found_burst_is_the_cause(self, located, damage, trapped, turns)
   located
 }
 
@@ -495,6 +517,14 @@ spec fn Code.field_damage(self, frame: [u8]) -> u64 {
   proof algebra.sum_is_reduced(@remainder_by(frame, @field.modulus), @mark.field, @field.modulus)
 
   @remainder_by(frame, @field.modulus) ^ u64(@mark.field)
+}
+
+spec fn Code.damage_to(self, frame: [u8]) -> Damage {
+  Damage { ring: @ring_damage(frame), field: @field_damage(frame) }
+}
+
+spec fn Code.can_hold(self, damage: Damage) -> Bool {
+  is_reduced(damage.ring, @ring.modulus()) and is_reduced(damage.field, @field.modulus)
 }
 
 spec fn Code.remainder_by(self, frame: [u8], m: u64) -> u64 {

@@ -41,7 +41,7 @@ proof fn ring_sees_long_burst(code: Code, sent: [u8], frame: [u8], from: Size, t
   algebra.shift_cancels(pattern, 0, power, m)
   prove every burst: Burst { not code.explains(burst, frame) } by {
     if code.explains(burst, frame) {
-      burst_shows_in_both(code, burst, frame)
+      burst_shows_in_both(code, burst, code.damage_to(frame))
       short = code.as_trapped(burst)
       ring_tells_bursts_apart(pattern, power % bits, short.pattern, short.offset, bits)
     }

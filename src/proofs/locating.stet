@@ -15,15 +15,17 @@ spec fn Code.as_trapped(self, burst: Burst) -> Trapped {
 
 // Whether a burst is one that the code covers, and would leave this frame's remainders.
 spec fn Code.explains(self, burst: Burst, frame: [u8]) -> Bool {
+  frame.size == @frame_bytes() and @causes(burst, @damage_to(frame))
+}
+
+spec fn Code.causes(self, burst: Burst, damage: Damage) -> Bool {
   opaque
 
-  claim if result { frame.size == @frame_bytes() and @covers(burst) }
+  claim if result { @covers(burst) }
 
-  (ring, field) = (@ring.modulus(), @field.modulus)
-  frame.size == @frame_bytes()
-    and @covers(burst)
-    and @ring_damage(frame) == shifted(burst.pattern, @power_of(burst), ring)
-    and @field_damage(frame) == shifted(burst.pattern, @power_of(burst), field)
+  @covers(burst)
+    and damage.ring == shifted(burst.pattern, @power_of(burst), @ring.modulus())
+    and damage.field == shifted(burst.pattern, @power_of(burst), @field.modulus)
 }
 
 proof fn pattern_is_a_remainder(code: Code, pattern: u32) {
@@ -59,11 +61,11 @@ proof fn ring_ignores_turns(code: Code, trapped: Trapped, turns: Int) {
   algebra.shifts_add(trapped.pattern, turns * code.ring.bits, trapped.offset, m)
 }
 
-proof fn burst_shows_in_both(code: Code, burst: Burst, frame: [u8]) {
-  require code.explains(burst, frame)
-  claim code.ring_damage(frame) != 0
-  claim residue_of(code.field_damage(frame), code.field.modulus) != 0
-  claim code.ring.explains(code.as_trapped(burst), code.ring_damage(frame), code.burst_bits())
+proof fn burst_shows_in_both(code: Code, burst: Burst, damage: Damage) {
+  require code.causes(burst, damage)
+  claim damage.ring != 0
+  claim residue_of(damage.field, code.field.modulus) != 0
+  claim code.ring.explains(code.as_trapped(burst), damage.ring, code.burst_bits())
 
   field_sees_every_pattern(code, burst.pattern, code.power_of(burst))
   pattern_is_a_remainder(code, burst.pattern)
@@ -73,35 +75,36 @@ proof fn burst_shows_in_both(code: Code, burst: Burst, frame: [u8]) {
 
 // Whether this is what the ring trapped, and `power` is what's left of the field's remainder after
 // dividing by it.
-spec fn Code.splits_into(self, frame: [u8], trapped: Trapped, power: u64) -> Bool {
+spec fn Code.splits_into(self, damage: Damage, trapped: Trapped, power: u64) -> Bool {
   m = @field.modulus
   known = residue_of(shifted(trapped.pattern, trapped.offset, m), m)
-  @ring.explains(trapped, @ring_damage(frame), @burst_bits())
+  @can_hold(damage)
+    and @ring.explains(trapped, damage.ring, @burst_bits())
     and is_reduced(power, m)
-    and times(known, power, m) == residue_of(residue_of(@field_damage(frame), m), m)
+    and times(known, power, m) == residue_of(residue_of(damage.field, m), m)
 }
 
-proof fn power_gives_turns(code: Code, frame: [u8], trapped: Trapped, power: u64, turns: Int) {
+proof fn power_gives_turns(code: Code, damage: Damage, trapped: Trapped, power: u64, turns: Int) {
   spec m = code.field.modulus
   spec whole = turns * code.ring.bits + trapped.offset
-  spec damage = shifted(trapped.pattern, whole, m)
+  spec left = shifted(trapped.pattern, whole, m)
 
-  require code.splits_into(frame, trapped, power), turns >= 0
+  require code.splits_into(damage, trapped, power), turns >= 0
 
-  claim (code.turns.power(turns) == power) == (code.field_damage(frame) == damage)
+  claim (code.turns.power(turns) == power) == (damage.field == left)
 
-  (pattern, remainder) = (trapped.pattern, code.field_damage(frame))
+  (pattern, remainder) = (trapped.pattern, damage.field)
   known = residue_of(shifted(pattern, trapped.offset, m), m)
   prove code.turns.power(turns) == residue_of(shifted(1, turns * code.ring.bits, m), m)
   residues_multiply(pattern, trapped.offset, turns * code.ring.bits, m)
-  if remainder == damage {
+  if remainder == left {
     field_sees_every_pattern(code, pattern, trapped.offset)
     algebra.factor_cancels(known, power, code.turns.power(turns), m)
     algebra.already_reduced(power, m)
     algebra.already_reduced(code.turns.power(turns), m)
   } else {
-    algebra.shift_cancels(remainder, damage, 64, m)
-    algebra.shift_cancels(residue_of(remainder, m), residue_of(damage, m), 64, m)
+    algebra.shift_cancels(remainder, left, 64, m)
+    algebra.shift_cancels(residue_of(remainder, m), residue_of(left, m), 64, m)
   }
 }
 
@@ -119,14 +122,14 @@ proof fn residues_multiply(a: u64, j: Int, k: Int, m: u64) {
 proof fn search_finds_burst(
   code: Code,
   burst: Burst,
-  frame: [u8],
+  damage: Damage,
   trapped: Trapped,
   power: u64,
   tried: Int,
 ) {
   spec turns = code.turns_to(burst)
 
-  require code.explains(burst, frame), code.splits_into(frame, trapped, power)
+  require code.causes(burst, damage), code.splits_into(damage, trapped, power)
   require tried >= 0, code.turns.has_none_below(tried, power)
 
   claim burst.pattern == trapped.pattern
@@ -136,8 +139,8 @@ proof fn search_finds_burst(
   }
 
   prove trapped == code.as_trapped(burst) by {
-    burst_shows_in_both(code, burst, frame)
-    remainder = code.ring_damage(frame)
+    burst_shows_in_both(code, burst, damage)
+    remainder = damage.ring
     only_one_burst_explains(
       code.ring,
       trapped,
@@ -149,7 +152,7 @@ proof fn search_finds_burst(
 
   prove turns >= 0 and turns * code.ring.bits + trapped.offset == code.power_of(burst)
   prove code.turns.power(turns) == power by {
-    power_gives_turns(code, frame, trapped, power, turns)
+    power_gives_turns(code, damage, trapped, power, turns)
   }
 
   if tried < turns { powers_differ(code, tried, turns) }
@@ -168,19 +171,18 @@ proof fn powers_differ(code: Code, few: Int, many: Int) {
   algebra.shift_cancels(shifted(1, bits * many, m), shifted(1, bits * few, m), 64, m)
 }
 
-proof fn found_burst_explains(
+proof fn found_burst_is_the_cause(
   code: Code,
   burst: Burst,
-  frame: [u8],
+  damage: Damage,
   trapped: Trapped,
   turns: Size,
 ) {
-  require frame.size == code.frame_bytes(),
-    code.splits_into(frame, trapped, code.turns.power(turns))
+  require code.splits_into(damage, trapped, code.turns.power(turns))
   require burst.pattern == trapped.pattern, burst.length == u64(burst.pattern).bit_width()
   require code.power_of(burst) == turns * code.ring.bits + trapped.offset
-  claim code.explains(burst, frame)
+  claim code.causes(burst, damage)
 
-  power_gives_turns(code, frame, trapped, code.turns.power(turns), turns)
+  power_gives_turns(code, damage, trapped, code.turns.power(turns), turns)
   ring_ignores_turns(code, trapped, turns)
 }

@@ -44,7 +44,7 @@ internal proof fn noisy_dead_wire_is_not_sealed(
     if code.differ_by(arrived, dead, burst) { not code.is_sealed(arrived) }
   } by {
     burst_explains_its_damage(code, arrived, burst, dead)
-    if code.explains(burst, dead) { burst_shows_in_both(code, burst, dead) }
+    if code.explains(burst, dead) { burst_shows_in_both(code, burst, code.damage_to(dead)) }
   }
 }
 
@@ -64,6 +64,8 @@ internal proof fn other_mark_is_no_burst(sender: Code, receiver: Code, sent: [u8
     if receiver.differ_by(mended, sent, burst) { not receiver.is_sealed(mended) }
   } by {
     burst_explains_its_damage(receiver, mended, burst, sent)
-    if receiver.explains(burst, sent) { burst_shows_in_both(receiver, burst, sent) }
+    if receiver.explains(burst, sent) {
+      burst_shows_in_both(receiver, burst, receiver.damage_to(sent))
+    }
   }
 }
