@@ -215,6 +215,20 @@ pub fn Code.data_bytes(self) -> Size { @data_bits() / 8 }
 
 pub fn Code.polynomials(self) -> Polynomials { @design.polynomials() }
 
+// Whether every frame that this code seals is rejected when all of its bits are flipped, as by a
+// swapped pair. If not, every such frame gets through.
+pub fn Code.rejects_inverted(self) -> Bool {
+  claim never panics
+  claim never allocates
+  claim terminates
+
+  // Whatever the data, that adds a frame of ones.
+  @rejects(Damage {
+    ring: @ring.remainder_of_ones(@frame_bits()),
+    field: @field.remainder_of_ones(@frame_bits()),
+  })
+}
+
 // Sets the check bits at the end of a frame, whatever they were before.
 pub fn Code.seal(self, edit frame: [u8]) fails FrameError {
   claim fails == (frame.size != @frame_bytes())
@@ -375,6 +389,14 @@ pub fn Code.locate(self, frame: [u8]) -> Burst? fails FrameError {
 
   if left.ring == @mark.ring and left.residue == @mark_residue { return none }
   @burst_behind(found, proof_only(@damage_to(frame))) catch e { fail @dead_wire_or(e, frame) }
+}
+
+// Whether a frame with this damage is rejected.
+fn Code.rejects(self, damage: Damage) -> Bool {
+  if damage.ring == 0 and damage.field == 0 { return false }
+  found = Remainders { ring: damage.ring, residue: @field.residue(damage.field) }
+  _ = @burst_behind(found, proof_only(damage)) catch _ { return true }
+  false
 }
 
 // Finds the burst that does this damage, from the remainders that it leaves.

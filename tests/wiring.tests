@@ -1,9 +1,9 @@
 // Wiring faults that aren't a fan: a swapped pair, a slip, a cut, and ends that differ.
 
 import codec
-import firecode { BitOrder, Burst, Code, Tally }
+import firecode { BitOrder, Burst, Code, Polynomials, Tally }
 import random
-import ./codes { in_order, random_frame }
+import ./codes { in_order, random_code, random_frame }
 
 fn shed_code(
   data_bytes: Int = 10,
@@ -21,9 +21,17 @@ fn sealed(code: Code, data: [u8]) -> List<u8> {
   frame
 }
 
+fn inverted(frame: [u8]) -> List<u8> { frame.map(byte => ~byte) }
+
+fn is_rejected(code: Code, arrived: [u8]) -> Bool {
+  var frame = copy arrived, tally = Tally.new()
+  _ = code.mend(edit frame, edit tally) catch _ { return true }
+  false
+}
+
 test "a swapped pair can look like a fan" {
   code = Code.for_data(9, 8, order: :low_first, reject_dead_wire: true)
-  arrived = sealed(code, "bin4 6.2C").map(byte => ~byte)
+  arrived = inverted(sealed(code, "bin4 6.2C"))
   expect arrived == bytes("9D 96 91 CB DF C9 D1 CD BC 07 9D 8D")
   expect code.locate(arrived) is some(Burst { start: 30, length: 6, .. })
 }
@@ -75,4 +83,72 @@ test "a receiver that leaves out the sender's detect_bits can mend an undamaged 
   receiver = Code.new(120, 8, order: :low_first, reject_dead_wire: true)
   expect receiver.locate(sealed(shed_code(), "bin37 5.9C"))
     is some(Burst { start: 54, length: 8, .. })
+}
+
+test "the example rejects its frame when that's inverted" {
+  sent = sealed(shed_code(), "bin4 6.2 C")
+  expect sent == bytes("62 69 6E 34 20 36 2E 32 20 43 CE 4B 34 61 E1")
+  expect is_rejected(shed_code(), inverted(sent))
+}
+
+test "a code says whether it rejects those frames" {
+  (code, rejects_inverted) = each(
+    (shed_code(), true),
+    (shed_code(reject_dead_wire: false), true),
+    (Code.for_data(9, 8, order: :low_first, reject_dead_wire: true), false),
+    (Code.for_data(9, 8, order: :low_first), false),
+    (Code.for_data(10, 8, order: :low_first, reject_dead_wire: true), true),
+    (Code.new(100, 8, reject_dead_wire: true), true),
+    (Code.new(279, 5, reject_dead_wire: true), true),
+  )
+  expect code.rejects_inverted() == rejects_inverted
+}
+
+// README.md quotes how many there are.
+test "the answers depend on the size of the data, and not on the bit order" {
+  order = each(BitOrder.all)
+  sizes = List.filled_by(256, at => at + 1)
+  expect sizes.filter(size => not shed_code(size, order).rejects_inverted())
+    == [49, 89, 103, 111, 149, 166, 211, 219, 227, 235]
+}
+
+test "a receiver that mends less can reject a swapped pair" {
+  polynomials = Polynomials { ring_bits: 15, field: 0x11d }
+  (burst_bits, rejects) = each((6, false), (5, true))
+  receiver = Code.new(96, burst_bits, polynomials, :low_first, reject_dead_wire: true)
+  expect receiver.rejects_inverted() == rejects
+  expect is_rejected(receiver, bytes("9D 96 91 CB DF C9 D1 CD BC 07 9D 8D")) == rejects
+}
+
+fn expect_true_answers(code: Code, frames: [List<u8>]) {
+  for sent in frames {
+    expect is_rejected(code, inverted(sent)) == code.rejects_inverted()
+  }
+}
+
+test "the answers are true of all the frames of every short code" {
+  (order, reject_dead_wire) = (each(BitOrder.all), each(false, true))
+  (burst_bits, field) = (each(1..=4), u64(each(0x7, 0xb, 0xd, 0x13, 0x19, 0x1f, 0x25)))
+  for ring_bits in 1..=9 {
+    for data_bits in 1..=6 {
+      frame_bits = data_bits + ring_bits + field.bit_width() - 1
+      polynomials = Polynomials { ring_bits, field }
+      code = Code.new(frame_bits, burst_bits, polynomials, order, reject_dead_wire) catch _ {
+        continue
+      }
+
+      expect_true_answers(code, List.filled_by(1 << data_bits, data => {
+        sealed(code, in_order([u8(data << (8 - data_bits))], order))
+      }))
+    }
+  }
+}
+
+test "under any polynomials, the answers are true of frames with any data" (seed: u64) {
+  var rng = random.new(seed)
+  (order, reject_dead_wire) = (BitOrder.all[rng.below(2)], rng.chance(0.8))
+  drawn = random_code(edit rng, if rng.chance(0.7) { 5 } else { 32 }, 400, reject_dead_wire)
+  code =
+    Code.new(drawn.frame_bits(), drawn.burst_bits(), drawn.polynomials(), order, reject_dead_wire)
+  expect_true_answers(code, List.filled_by(40, _ => random_frame(edit rng, code)))
 }
