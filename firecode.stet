@@ -23,6 +23,7 @@ import ./src/ring {
   Ring, Trapped, only_one_burst_explains, ring_tells_bursts_apart, turns_change_nothing,
 }
 import ./src/sizing
+import ./src/slip
 import ./src/tally as counts
 import ./src/wire
 
@@ -229,6 +230,20 @@ pub fn Code.rejects_inverted(self) -> Bool {
   })
 }
 
+// Whether every frame that this code seals is rejected when it's read one bit late, and when it's
+// read one bit early, whichever bit fills the gap. It's false without `reject_dead_wire`.
+pub fn Code.rejects_bit_slip(self) -> Bool {
+  claim never panics
+  claim never allocates
+  claim terminates
+
+  // Sealed frames begin with either bit, and end with either, so all four pairs can happen.
+  @rejects_slip(false, false)
+    and @rejects_slip(false, true)
+    and @rejects_slip(true, false)
+    and @rejects_slip(true, true)
+}
+
 // Sets the check bits at the end of a frame, whatever they were before.
 pub fn Code.seal(self, edit frame: [u8]) fails FrameError {
   claim fails == (frame.size != @frame_bytes())
@@ -389,6 +404,24 @@ pub fn Code.locate(self, frame: [u8]) -> Burst? fails FrameError {
 
   if left.ring == @mark.ring and left.residue == @mark_residue { return none }
   @burst_behind(found, proof_only(@damage_to(frame))) catch e { fail @dead_wire_or(e, frame) }
+}
+
+// Whether both slips are rejected that lose or gain these bits at a frame's two ends.
+fn Code.rejects_slip(self, first: Bool, last: Bool) -> Bool {
+  (ring, field) = ((u64(1) << @ring.bits) | 1, @field.modulus)
+  ring_whole = u64(1) << (@frame_bits() % @ring.bits)
+  field_whole = gf2.power_of_x(@frame_bits(), field)
+  late = Damage {
+    ring: slip.late(@mark.ring, ring_whole, first, last, ring),
+    field: slip.late(@mark.field, field_whole, first, last, field),
+  }
+
+  early = Damage {
+    ring: slip.early(@mark.ring, ring_whole, first, last, ring),
+    field: slip.early(@mark.field, field_whole, first, last, field),
+  }
+
+  @rejects(late) and @rejects(early)
 }
 
 // Whether a frame with this damage is rejected.

@@ -4,6 +4,7 @@ import codec
 import firecode { BitOrder, Burst, Code, Polynomials, Tally }
 import random
 import ./codes { in_order, random_code, random_frame }
+import ./plain
 
 fn shed_code(
   data_bytes: Int = 10,
@@ -23,6 +24,25 @@ fn sealed(code: Code, data: [u8]) -> List<u8> {
 
 fn inverted(frame: [u8]) -> List<u8> { frame.map(byte => ~byte) }
 
+// What's read from `delay` bits later in the stream, where `fill` is the bit next to the frame.
+// Any spare bits are left as they were.
+fn slipped(code: Code, sent: [u8], order: BitOrder, delay: Int, fill: Bool) -> List<u8> {
+  var frame = in_order(sent, order)
+  bits = plain.bits_of(frame)
+  stream = [fill] + bits[..code.frame_bits()] + [fill]
+  for at in 0..code.frame_bits() {
+    if stream[1 + at + delay] != bits[at] { plain.flip(edit frame, at, 1) }
+  }
+
+  in_order(frame, order)
+}
+
+fn every_slip(code: Code, sent: [u8], order: BitOrder) -> List<List<u8>> {
+  [(1, false), (1, true), (-1, false), (-1, true)].map(((delay, fill)) => {
+    slipped(code, sent, order, delay, fill)
+  })
+}
+
 fn is_rejected(code: Code, arrived: [u8]) -> Bool {
   var frame = copy arrived, tally = Tally.new()
   _ = code.mend(edit frame, edit tally) catch _ { return true }
@@ -37,8 +57,10 @@ test "a swapped pair can look like a fan" {
 }
 
 test "without the option, a frame that's one bit late can be clean" {
-  arrived = bytes("B1 34 37 1A 10 1B 17 19 90 21 BA 2A 9A 30 5E")
-  expect shed_code(reject_dead_wire: false).locate(arrived) is none
+  code = shed_code(reject_dead_wire: false)
+  arrived = slipped(code, sealed(code, "bin4 6.2 C"), :low_first, delay: 1, fill: false)
+  expect arrived == bytes("B1 34 37 1A 10 1B 17 19 90 21 BA 2A 9A 30 5E")
+  expect code.locate(arrived) is none
 }
 
 test "a cut after one byte is mended into zeros, or with the option is a dead wire" {
@@ -85,23 +107,37 @@ test "a receiver that leaves out the sender's detect_bits can mend an undamaged 
     is some(Burst { start: 54, length: 8, .. })
 }
 
-test "the example rejects its frame when that's inverted" {
+test "the example rejects its frame when that's inverted or slipped" {
   sent = sealed(shed_code(), "bin4 6.2 C")
   expect sent == bytes("62 69 6E 34 20 36 2E 32 20 43 CE 4B 34 61 E1")
   expect is_rejected(shed_code(), inverted(sent))
+  for arrived in every_slip(shed_code(), sent, :low_first) {
+    expect is_rejected(shed_code(), arrived)
+  }
 }
 
 test "a code says whether it rejects those frames" {
-  (code, rejects_inverted) = each(
-    (shed_code(), true),
-    (shed_code(reject_dead_wire: false), true),
-    (Code.for_data(9, 8, order: :low_first, reject_dead_wire: true), false),
-    (Code.for_data(9, 8, order: :low_first), false),
-    (Code.for_data(10, 8, order: :low_first, reject_dead_wire: true), true),
-    (Code.new(100, 8, reject_dead_wire: true), true),
-    (Code.new(279, 5, reject_dead_wire: true), true),
+  (code, answers) = each(
+    (shed_code(), (true, true)),
+    (shed_code(reject_dead_wire: false), (true, false)),
+    (Code.for_data(9, 8, order: :low_first, reject_dead_wire: true), (false, true)),
+    (Code.for_data(9, 8, order: :low_first), (false, false)),
+    (Code.for_data(10, 8, order: :low_first, reject_dead_wire: true), (true, true)),
+    (Code.new(100, 8, reject_dead_wire: true), (true, true)),
+    (Code.new(279, 5, reject_dead_wire: true), (true, false)),
   )
-  expect code.rejects_inverted() == rejects_inverted
+  expect (code.rejects_inverted(), code.rejects_bit_slip()) == answers
+}
+
+test "with the option, a slip can still look like a fan" {
+  expect [53, 54, 55].map(size => shed_code(size).rejects_bit_slip()) == [true, false, true]
+
+  code = shed_code(54)
+  sent = sealed(code, [])
+  expect sent[54..] == bytes("04 FF FF FF 83")
+  expect code.locate(slipped(code, sent, :low_first, delay: 1, fill: true))
+    is some(Burst { start: 216, length: 1, .. })
+  expect is_rejected(code, slipped(code, sent, :low_first, delay: 1, fill: false))
 }
 
 // README.md quotes how many there are.
@@ -110,17 +146,20 @@ test "the answers depend on the size of the data, and not on the bit order" {
   sizes = List.filled_by(256, at => at + 1)
   expect sizes.filter(size => not shed_code(size, order).rejects_inverted())
     == [49, 89, 103, 111, 149, 166, 211, 219, 227, 235]
+
+  slipping = sizes.filter(size => not shed_code(size, order).rejects_bit_slip())
+  expect slipping.size == 30 and slipping[..3] == [54, 82, 85]
 }
 
 test "a receiver that mends less can reject a swapped pair" {
   polynomials = Polynomials { ring_bits: 15, field: 0x11d }
   (burst_bits, rejects) = each((6, false), (5, true))
   receiver = Code.new(96, burst_bits, polynomials, :low_first, reject_dead_wire: true)
-  expect receiver.rejects_inverted() == rejects
+  expect receiver.rejects_inverted() == rejects and receiver.rejects_bit_slip()
   expect is_rejected(receiver, bytes("9D 96 91 CB DF C9 D1 CD BC 07 9D 8D")) == rejects
 }
 
-fn expect_true_answers(code: Code, frames: [List<u8>]) {
+fn expect_true_answers(code: Code, order: BitOrder, frames: [List<u8>]) {
   for sent in frames {
     expect is_rejected(code, inverted(sent)) == code.rejects_inverted()
   }
@@ -137,7 +176,7 @@ test "the answers are true of all the frames of every short code" {
         continue
       }
 
-      expect_true_answers(code, List.filled_by(1 << data_bits, data => {
+      expect_true_answers(code, order, List.filled_by(1 << data_bits, data => {
         sealed(code, in_order([u8(data << (8 - data_bits))], order))
       }))
     }
@@ -150,5 +189,10 @@ test "under any polynomials, the answers are true of frames with any data" (seed
   drawn = random_code(edit rng, if rng.chance(0.7) { 5 } else { 32 }, 400, reject_dead_wire)
   code =
     Code.new(drawn.frame_bits(), drawn.burst_bits(), drawn.polynomials(), order, reject_dead_wire)
-  expect_true_answers(code, List.filled_by(40, _ => random_frame(edit rng, code)))
+  expect_true_answers(code, order, List.filled_by(40, _ => random_frame(edit rng, code)))
+}
+
+test "no code without the option rejects bit slips" (seed: u64) {
+  var rng = random.new(seed)
+  expect not random_code(edit rng, 32, 100_000).rejects_bit_slip()
 }
