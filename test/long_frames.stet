@@ -1,5 +1,6 @@
 // Mends bursts at the ends and the middle of frames that are as long as their polynomials allow,
 // and rejects longer bursts there, and dead wires of those lengths, with a burst and without.
+// It also compares what each code says of inverted and slipped frames with what becomes of them.
 
 import firecode { Burst, Code, Polynomials, Tally }
 
@@ -61,6 +62,44 @@ fn try_noisy_dead_wire(code: Code, level: u8) {
   }
 }
 
+fn is_rejected(code: Code, frame: [u8]) -> Bool {
+  _ = code.locate(frame) catch _ { return true }
+  false
+}
+
+fn bit_at(frame: [u8], at: Size) -> Bool { frame[at / 8] & (u8(0x80) >> (at % 8)) != 0 }
+
+fn rejects_slips_of(code: Code, sent: [u8]) -> Bool {
+  var late = List.filled_by(sent.size, at => (sent[at] <<% 1) | ((sent.get(at + 1) else 0) >> 7))
+  var early = List.filled_by(sent.size, at => (sent[at] >> 1) | ((sent.get(at - 1) else 0) <<% 7))
+  if not is_rejected(code, late) or not is_rejected(code, early) { return false }
+
+  flip_run(edit late, code.frame_bits() - 1, 1)
+  flip_run(edit early, 0, 1)
+  is_rejected(code, late) and is_rejected(code, early)
+}
+
+fn try_answers(code: Code) {
+  var sent = List.filled_by(code.frame_bytes(), at => u8.wrap(at * 157 + (at >> 11)))
+  code.seal(edit sent)
+  if is_rejected(code, sent.map(byte => ~byte)) != code.rejects_inverted() {
+    panic("a code for {code.frame_bits()} bits was wrong about inverted frames")
+  }
+
+  // The second frame differs from the first in both of the bits that a slip can lose.
+  var other = copy sent
+  flip_run(edit other, 0, 1)
+  code.seal(edit other)
+  if bit_at(other, code.frame_bits() - 1) == bit_at(sent, code.frame_bits() - 1) {
+    flip_run(edit other, code.data_bits() - 1, 1)
+    code.seal(edit other)
+  }
+
+  if (rejects_slips_of(code, sent) and rejects_slips_of(code, other)) != code.rejects_bit_slip() {
+    panic("a code for {code.frame_bits()} bits was wrong about slipped frames")
+  }
+}
+
 fn main() {
   gsm = Polynomials { ring_bits: 23, field: 0x2_0009 }
   for reject_dead_wire in [false, true] {
@@ -74,6 +113,7 @@ fn main() {
     ]
     for code in codes {
       try_code(code)
+      try_answers(code)
       if reject_dead_wire {
         try_dead_wire(code, 0)
         try_dead_wire(code, 0xff)

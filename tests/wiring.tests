@@ -196,3 +196,20 @@ test "no code without the option rejects bit slips" (seed: u64) {
   var rng = random.new(seed)
   expect not random_code(edit rng, 32, 100_000).rejects_bit_slip()
 }
+
+test "the answers are true at every frame length" {
+  var rng = random.new(1)
+  burst_bits = each(1..=5)
+  for frame_bits in 3 * burst_bits + 2..=140 {
+    code = Code.new(frame_bits, burst_bits, reject_dead_wire: true)
+    expect_true_answers(code, :high_first, List.filled_by(16, _ => random_frame(edit rng, code)))
+  }
+}
+
+// Its frames are 33 GB, so this is worked out by hand. All ones leave 0 in the field alone, as no
+// burst does. A sealed frame leaves 1 in the ring and 0 in the field, so a slip can add x and 1.
+// At full length, some one bad bit does that too.
+test "the longest code of all answers without a frame" {
+  code = Code.new(261_993_004_995, 31, reject_dead_wire: true)
+  expect (code.rejects_inverted(), code.rejects_bit_slip()) == (true, false)
+}
