@@ -163,6 +163,9 @@ fn expect_true_answers(code: Code, order: BitOrder, frames: [List<u8>]) {
   for sent in frames {
     expect is_rejected(code, inverted(sent)) == code.rejects_inverted()
   }
+
+  expect code.rejects_bit_slip()
+    == frames.all(sent => every_slip(code, sent, order).all(arrived => is_rejected(code, arrived)))
 }
 
 test "the answers are true of all the frames of every short code" {
