@@ -11,7 +11,7 @@ must only panic explicitly
 must terminate
 
 part src/proofs/scanning, src/proofs/sealing, src/proofs/locating, src/proofs/mending
-part src/proofs/marking, src/proofs/detecting
+part src/proofs/marking, src/proofs/detecting, src/proofs/wiring
 
 import ./src/algebra { is_reduced, reduced, shifted, times }
 import ./src/design { Design }
@@ -219,15 +219,31 @@ pub fn Code.polynomials(self) -> Polynomials { @design.polynomials() }
 // Whether every frame that this code seals is rejected when all of its bits are flipped, as by a
 // swapped pair. If not, every such frame gets through.
 pub fn Code.rejects_inverted(self) -> Bool {
+  claim every sent: List<u8> {
+    every arrived: List<u8> {
+      if @is_sealed(sent) and @is_inverted(sent, arrived) { result == @is_unexplained(arrived) }
+    }
+  }
+
   claim never panics
   claim never allocates
   claim terminates
 
   // Whatever the data, that adds a frame of ones.
-  @rejects(Damage {
+  damage = Damage {
     ring: @ring.remainder_of_ones(@frame_bits()),
     field: @field.remainder_of_ones(@frame_bits()),
-  })
+  }
+
+  prove every sent: List<u8> {
+    every arrived: List<u8> {
+      if @is_sealed(sent) and @is_inverted(sent, arrived) { @damage_to(arrived) == damage }
+    }
+  } by {
+    inverting_adds_ones(self, sent, arrived)
+  }
+
+  @rejects(damage)
 }
 
 // Whether every frame that this code seals is rejected when it's read one bit late, and when it's
@@ -310,6 +326,7 @@ pub fn Code.mend(self, edit frame: [u8], edit tally: Tally) -> Burst? fails Fram
   claim (fails :dead_wire) == @is_dead_wire(old frame)
   claim if @is_quiet_dead_wire(old frame) { fails :dead_wire }
   claim if @has_long_burst(old frame) { fails }
+  claim fails == @is_unexplained(old frame)
 
   // A sealed frame reads as clean, and no other does.
   claim (succeeds and result is none) == @is_sealed(old frame)
@@ -426,6 +443,10 @@ fn Code.rejects_slip(self, first: Bool, last: Bool) -> Bool {
 
 // Whether a frame with this damage is rejected.
 fn Code.rejects(self, damage: Damage) -> Bool {
+  proved require @can_hold(damage)
+  claim result == @has_no_cause(damage)
+
+  proof algebra.already_reduced(damage.field, @field.modulus)
   if damage.ring == 0 and damage.field == 0 { return false }
   found = Remainders { ring: damage.ring, residue: @field.residue(damage.field) }
   _ = @burst_behind(found, proof_only(damage)) catch _ { return true }
@@ -528,6 +549,16 @@ pub spec fn Code.is_quiet_dead_wire(self, frame: [u8]) -> Bool {
 // Whether a frame is neither sealed, nor a sealed one after a burst that the code covers.
 spec fn Code.is_unexplained(self, frame: [u8]) -> Bool {
   not @is_sealed(frame) and every burst: Burst { not @explains(burst, frame) }
+}
+
+// Whether this is some damage, and no burst that the code covers would do it.
+spec fn Code.has_no_cause(self, damage: Damage) -> Bool {
+  (damage.ring != 0 or damage.field != 0) and every burst: Burst { not @causes(burst, damage) }
+}
+
+// Whether a frame is another with all of its bits flipped. Spare bits can be anything.
+pub spec fn Code.is_inverted(self, sent: [u8], arrived: [u8]) -> Bool {
+  wire.is_inverse(sent, arrived, @frame_bits(), @order)
 }
 
 // Whether this is a sealed frame after one burst that's too long to mend, but not to detect.

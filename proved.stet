@@ -176,6 +176,41 @@ pub fn noisy_dead_wire_is_never_unmendable(
   )
 }
 
+// A sealed frame with all of its bits flipped is rejected if the code says so, and gets through if
+// it doesn't.
+pub fn inverted_frames_do_as_the_code_says(
+  frame_bits: Int,
+  burst_bits: Int,
+  polynomials: Polynomials?,
+  order: BitOrder,
+  reject_dead_wire: Bool,
+  detect_bits: Int?,
+  message: [u8],
+  arrived: [u8],
+) -> ProofOnly<Bool> {
+  claim result
+
+  code = Code.new(
+    frame_bits, burst_bits, polynomials, order, reject_dead_wire, detect_bits,
+  ) catch _ {
+    return proof_only(true)
+  }
+
+  var sent = copy message
+  code.seal(edit sent) catch _ { return proof_only(true) }
+
+  spec is_inverted = arrived.size == sent.size and every at in 0..frame_bits {
+    wire.bit_at(arrived, at, order) != wire.bit_at(sent, at, order)
+  }
+
+  prove if is_inverted { code.is_inverted(sent, arrived) }
+
+  says_so = code.rejects_inverted()
+  var received = copy arrived, tally = Tally.new()
+  _ = code.mend(edit received, edit tally) catch _ { return proof_only(not is_inverted or says_so) }
+  proof_only(not is_inverted or not says_so)
+}
+
 // Both give the same burst, both find the frame clean, or both fail with the same error.
 pub fn locate_and_mend_agree(code: Code, arrived: [u8], edit tally: Tally) -> Bool {
   claim result

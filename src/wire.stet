@@ -1,7 +1,7 @@
 // Reads and flips a frame's bits by their position on the wire. In a number, the bit that was sent
 // last is the lowest.
 
-part proofs/bits, proofs/registers, proofs/damage, proofs/levels
+part proofs/bits, proofs/registers, proofs/damage, proofs/levels, proofs/faults
 
 import ./algebra { reduced, shifted, times_x }
 
@@ -37,6 +37,15 @@ pub spec fn damage_spans(a: [u8], b: [u8], from: Int, to: Int, order: BitOrder) 
   differ_only_in(a, b, from, to, order)
     and bit_at(a, from, order) != bit_at(b, from, order)
     and bit_at(a, to - 1, order) != bit_at(b, to - 1, order)
+}
+
+// Whether two frames differ in each of their first bits.
+pub spec fn is_inverse(a: [u8], b: [u8], count: Int, order: BitOrder) -> Bool {
+  opaque
+
+  claim if result { a.size == b.size }
+
+  a.size == b.size and every at in 0..count { bit_at(a, at, order) != bit_at(b, at, order) }
 }
 
 // Whether each of a frame's first bits is this one.
