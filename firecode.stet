@@ -23,7 +23,7 @@ import ./src/ring {
   Ring, Trapped, only_one_burst_explains, ring_tells_bursts_apart, turns_change_nothing,
 }
 import ./src/sizing
-import ./src/slip
+import ./src/slip { Slip }
 import ./src/tally as counts
 import ./src/wire
 
@@ -249,15 +249,35 @@ pub fn Code.rejects_inverted(self) -> Bool {
 // Whether every frame that this code seals is rejected when it's read one bit late, and when it's
 // read one bit early, whichever bit fills the gap. It's false without `reject_dead_wire`.
 pub fn Code.rejects_bit_slip(self) -> Bool {
+  claim every sent: List<u8> {
+    every arrived: List<u8> {
+      if result and @is_sealed(sent) and @is_slipped(sent, arrived) { @is_unexplained(arrived) }
+    }
+  }
+
   claim never panics
   claim never allocates
   claim terminates
 
-  // Sealed frames begin with either bit, and end with either, so all four pairs can happen.
-  @rejects_slip(false, false)
-    and @rejects_slip(false, true)
-    and @rejects_slip(true, false)
-    and @rejects_slip(true, true)
+  // Sealed frames begin with either bit, and end with either, so each of these can happen.
+  rejects_all = slip.kinds.all(kind => @rejects(@damage_from(kind)))
+  prove every sent: List<u8> {
+    every arrived: List<u8> {
+      if rejects_all and @is_sealed(sent) and @is_slipped(sent, arrived) {
+        @is_unexplained(arrived)
+      }
+    }
+  } by {
+    slip_has_a_kind(self, sent, arrived)
+    prove every kind: Slip {
+      if kind.turns(sent, arrived, @frame_bits(), @order) { @is_unexplained(arrived) }
+    } by {
+      slip.kind_is_listed(kind)
+      slip_decides_the_answer(self, kind, sent, arrived)
+    }
+  }
+
+  rejects_all
 }
 
 // Sets the check bits at the end of a frame, whatever they were before.
@@ -423,22 +443,16 @@ pub fn Code.locate(self, frame: [u8]) -> Burst? fails FrameError {
   @burst_behind(found, proof_only(@damage_to(frame))) catch e { fail @dead_wire_or(e, frame) }
 }
 
-// Whether both slips are rejected that lose or gain these bits at a frame's two ends.
-fn Code.rejects_slip(self, first: Bool, last: Bool) -> Bool {
+fn Code.damage_from(self, kind: Slip) -> Damage {
+  claim @can_hold(result)
+
+  proof whole_frame_in_ring(self)
+  proof ring_has_an_inverse(@design)
   (ring, field) = ((u64(1) << @ring.bits) | 1, @field.modulus)
-  ring_whole = u64(1) << (@frame_bits() % @ring.bits)
-  field_whole = gf2.power_of_x(@frame_bits(), field)
-  late = Damage {
-    ring: slip.late(@mark.ring, ring_whole, first, last, ring),
-    field: slip.late(@mark.field, field_whole, first, last, field),
+  Damage {
+    ring: kind.damage(@mark.ring, u64(1) << (@frame_bits() % @ring.bits), ring),
+    field: kind.damage(@mark.field, gf2.power_of_x(@frame_bits(), field), field),
   }
-
-  early = Damage {
-    ring: slip.early(@mark.ring, ring_whole, first, last, ring),
-    field: slip.early(@mark.field, field_whole, first, last, field),
-  }
-
-  @rejects(late) and @rejects(early)
 }
 
 // Whether a frame with this damage is rejected.
@@ -559,6 +573,12 @@ spec fn Code.has_no_cause(self, damage: Damage) -> Bool {
 // Whether a frame is another with all of its bits flipped. Spare bits can be anything.
 pub spec fn Code.is_inverted(self, sent: [u8], arrived: [u8]) -> Bool {
   wire.is_inverse(sent, arrived, @frame_bits(), @order)
+}
+
+// Whether a frame is another that was read one bit late or one bit early.
+pub spec fn Code.is_slipped(self, sent: [u8], arrived: [u8]) -> Bool {
+  wire.is_one_bit_late(sent, arrived, @frame_bits(), @order)
+    or wire.is_one_bit_late(arrived, sent, @frame_bits(), @order)
 }
 
 // Whether this is a sealed frame after one burst that's too long to mend, but not to detect.

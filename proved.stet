@@ -211,6 +211,45 @@ pub fn inverted_frames_do_as_the_code_says(
   proof_only(not is_inverted or not says_so)
 }
 
+// If the code says that it rejects bit slips, a sealed frame that's read one bit late or early
+// never gets through, whichever bit fills the gap.
+pub fn slipped_frames_are_rejected_if_the_code_says_so(
+  frame_bits: Int,
+  burst_bits: Int,
+  polynomials: Polynomials?,
+  order: BitOrder,
+  reject_dead_wire: Bool,
+  detect_bits: Int?,
+  message: [u8],
+  arrived: [u8],
+) -> ProofOnly<Bool> {
+  claim result
+
+  code = Code.new(
+    frame_bits, burst_bits, polynomials, order, reject_dead_wire, detect_bits,
+  ) catch _ {
+    return proof_only(true)
+  }
+
+  var sent = copy message
+  code.seal(edit sent) catch _ { return proof_only(true) }
+  if arrived.size != sent.size or not code.rejects_bit_slip() { return proof_only(true) }
+
+  spec is_late = every at in 0..frame_bits - 1 {
+    wire.bit_at(arrived, at, order) == wire.bit_at(sent, at + 1, order)
+  }
+
+  spec is_early = every at in 0..frame_bits - 1 {
+    wire.bit_at(arrived, at + 1, order) == wire.bit_at(sent, at, order)
+  }
+
+  prove if is_late or is_early { code.is_slipped(sent, arrived) }
+
+  var received = copy arrived, tally = Tally.new()
+  _ = code.mend(edit received, edit tally) catch _ { return proof_only(true) }
+  proof_only(not is_late and not is_early)
+}
+
 // Both give the same burst, both find the frame clean, or both fail with the same error.
 pub fn locate_and_mend_agree(code: Code, arrived: [u8], edit tally: Tally) -> Bool {
   claim result

@@ -48,6 +48,15 @@ pub spec fn is_inverse(a: [u8], b: [u8], count: Int, order: BitOrder) -> Bool {
   a.size == b.size and every at in 0..count { bit_at(a, at, order) != bit_at(b, at, order) }
 }
 
+// Whether `b` has the first bits of `a`, each one place sooner. The last of them can be either bit.
+pub spec fn is_one_bit_late(a: [u8], b: [u8], count: Int, order: BitOrder) -> Bool {
+  opaque
+
+  claim if result { a.size == b.size }
+
+  a.size == b.size and every at in 0..count - 1 { bit_at(b, at, order) == bit_at(a, at + 1, order) }
+}
+
 // Whether each of a frame's first bits is this one.
 pub spec fn is_all(frame: [u8], bit: u64, count: Int, order: BitOrder) -> Bool {
   opaque

@@ -138,13 +138,13 @@ pub proof fn shift_cancels(a: u64, b: u64, n: Int, m: u64) {
 }
 
 // One step of the register, backward.
-spec fn over_x(a: u64, m: u64) -> u64 {
+pub spec fn over_x(a: u64, m: u64) -> u64 {
   opaque
 
   (if a & 1 == 1 { a ^ m } else { a }) >> 1
 }
 
-proof fn step_is_undone(a: u64, m: u64) {
+pub proof fn step_is_undone(a: u64, m: u64) {
   claim if m & 1 == 1 and is_reduced(a, m) {
     over_x(times_x(a, m), m) == a and times_x(over_x(a, m), m) == a and is_reduced(over_x(a, m), m)
   } by bits
