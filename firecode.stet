@@ -255,6 +255,11 @@ pub fn Code.rejects_bit_slip(self) -> Bool {
     }
   }
 
+  // The `every` only supposes that there is a sealed frame, as `seal` shows.
+  claim every sealed: List<u8> {
+    if not result and @is_sealed(sealed) { @lets_a_slip_through() }
+  }
+
   claim never panics
   claim never allocates
   claim terminates
@@ -277,6 +282,14 @@ pub fn Code.rejects_bit_slip(self) -> Bool {
     }
   }
 
+  prove every sealed: List<u8> {
+    if not rejects_all and @is_sealed(sealed) { @lets_a_slip_through() }
+  } by {
+    if slip.kinds.first_where(kind => not @rejects(@damage_from(kind))) is some(passing) {
+      slip_can_happen(self, passing, sealed)
+    }
+  }
+
   rejects_all
 }
 
@@ -289,6 +302,9 @@ pub fn Code.seal(self, edit frame: [u8]) fails FrameError {
   }
 
   claim if succeeds { frame[..@data_bytes()] == (old frame)[..@data_bytes()] }
+
+  // So every sealed frame is one that a sender can give.
+  claim if @is_sealed(old frame) { frame == old frame }
   claim never panics
   claim never allocates
   claim terminates
@@ -327,6 +343,11 @@ pub fn Code.seal(self, edit frame: [u8]) fails FrameError {
     flip_stays_in_check_bits(self, old frame, old frame, halfway, found.ring ^ multiple, 0)
     flip_stays_in_check_bits(self, old frame, halfway, frame, multiple, @ring.bits)
     data_bytes_are_kept(self, old frame, frame)
+    if @is_sealed(old frame) {
+      prove found.ring == 0 and multiple == 0
+      wire.flipping_nothing_changes_nothing(old frame, halfway, last, @order)
+      wire.flipping_nothing_changes_nothing(halfway, frame, last - @ring.bits, @order)
+    }
   }
 }
 
@@ -579,6 +600,17 @@ pub spec fn Code.is_inverted(self, sent: [u8], arrived: [u8]) -> Bool {
 pub spec fn Code.is_slipped(self, sent: [u8], arrived: [u8]) -> Bool {
   wire.is_one_bit_late(sent, arrived, @frame_bits(), @order)
     or wire.is_one_bit_late(arrived, sent, @frame_bits(), @order)
+}
+
+// Whether some sealed frame, read one bit late or early, is clean or can be mended.
+pub spec fn Code.lets_a_slip_through(self) -> Bool {
+  opaque
+
+  any sent: List<u8> {
+    any arrived: List<u8> {
+      @is_sealed(sent) and @is_slipped(sent, arrived) and not @is_unexplained(arrived)
+    }
+  }
 }
 
 // Whether this is a sealed frame after one burst that's too long to mend, but not to detect.

@@ -250,6 +250,29 @@ pub fn slipped_frames_are_rejected_if_the_code_says_so(
   proof_only(not is_late and not is_early)
 }
 
+// If the code says that it doesn't, there's a sealed frame and a slip of it that `locate` accepts.
+pub fn otherwise_some_slip_gets_through(code: Code, message: [u8]) -> ProofOnly<Bool> {
+  claim result
+
+  var sealed = copy message
+  code.seal(edit sealed) catch _ { return proof_only(message.size != code.frame_bytes()) }
+  if code.rejects_bit_slip() { return proof_only(true) }
+
+  prove code.lets_a_slip_through()
+  proof_only(
+    any sent: List<u8> {
+      any arrived: List<u8> {
+        code.is_sealed(sent) and code.is_slipped(sent, arrived) and is_accepted(code, arrived)
+      }
+    }
+  )
+}
+
+fn is_accepted(code: Code, frame: [u8]) -> Bool {
+  _ = code.locate(frame) catch _ { return false }
+  true
+}
+
 // Both give the same burst, both find the frame clean, or both fail with the same error.
 pub fn locate_and_mend_agree(code: Code, arrived: [u8], edit tally: Tally) -> Bool {
   claim result

@@ -141,6 +141,13 @@ pub proof fn flipping_twice_restores(
   same_bits_are_same_bytes(a, c, a.size, order)
 }
 
+pub proof fn flipping_nothing_changes_nothing(a: [u8], b: [u8], last: Int, order: BitOrder) {
+  require differ_by(a, b, 0, last, order)
+  claim a == b
+
+  same_bits_are_same_bytes(a, b, a.size, order)
+}
+
 pub proof fn same_bits_are_same_bytes(a: [u8], b: [u8], size: Int, order: BitOrder) {
   require 0 <= size <= a.size, size <= b.size
   require every at in 0..8 * size { bit_at(a, at, order) == bit_at(b, at, order) }

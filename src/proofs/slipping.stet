@@ -34,3 +34,28 @@ pub proof fn slip_adds_its_damage(
 }
 
 pub proof fn kind_is_listed(kind: Slip) { claim kinds.has(kind) }
+
+// What arrives after this slip, if the frame has the bit that it loses.
+pub spec fn Slip.of(self, sent: [u8], count: Size, order: BitOrder) -> [u8] {
+  opaque
+
+  require 1 <= count <= 8 * sent.size
+  require if @is_late {
+    @first == (bit_at(sent, 0, order) == 1)
+  } else {
+    @last == (bit_at(sent, count - 1, order) == 1)
+  }
+
+  claim @turns(sent, result, count, order)
+
+  if @is_late {
+    arrived = wire.moved(sent, 1, count - 1, @last, count, order)
+    prove is_one_bit_late(sent, arrived, count, order)
+    arrived
+  } else {
+    arrived = wire.moved(sent, -1, 0, @first, count, order)
+    prove every at in 0..count - 1 { bit_at(sent, at, order) == bit_at(arrived, at + 1, order) }
+    prove is_one_bit_late(arrived, sent, count, order)
+    arrived
+  }
+}
