@@ -273,11 +273,9 @@ pub fn Code.rejects_bit_slip(self) -> Bool {
       }
     }
   } by {
-    slip_has_a_kind(self, sent, arrived)
     prove every kind: Slip {
       if kind.turns(sent, arrived, @frame_bits(), @order) { @is_unexplained(arrived) }
     } by {
-      slip.kind_is_listed(kind)
       slip_decides_the_answer(self, kind, sent, arrived)
     }
   }
@@ -467,7 +465,6 @@ pub fn Code.locate(self, frame: [u8]) -> Burst? fails FrameError {
 fn Code.damage_from(self, kind: Slip) -> Damage {
   claim @can_hold(result)
 
-  proof whole_frame_in_ring(self)
   proof ring_has_an_inverse(@design)
   (ring, field) = ((u64(1) << @ring.bits) | 1, @field.modulus)
   Damage {

@@ -203,8 +203,6 @@ pub fn inverted_frames_do_as_the_code_says(
     wire.bit_at(arrived, at, order) != wire.bit_at(sent, at, order)
   }
 
-  prove if is_inverted { code.is_inverted(sent, arrived) }
-
   says_so = code.rejects_inverted()
   var received = copy arrived, tally = Tally.new()
   _ = code.mend(edit received, edit tally) catch _ { return proof_only(not is_inverted or says_so) }
@@ -258,7 +256,6 @@ pub fn otherwise_some_slip_gets_through(code: Code, message: [u8]) -> ProofOnly<
   code.seal(edit sealed) catch _ { return proof_only(message.size != code.frame_bytes()) }
   if code.rejects_bit_slip() { return proof_only(true) }
 
-  prove code.lets_a_slip_through()
   proof_only(
     any sent: List<u8> {
       any arrived: List<u8> {

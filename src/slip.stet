@@ -42,7 +42,6 @@ pub fn Slip.damage(self, mark: u64, whole: u64, modulus: u64) -> u64 {
   proof {
     algebra.sum_is_reduced(moved, top, modulus)
     algebra.sum_is_reduced(moved ^ top, u64(@last), modulus)
-    algebra.sum_is_reduced(moved ^ top ^ u64(@last), mark, modulus)
   }
 
   if @is_late { late } else { over_x(late, modulus) }

@@ -10,13 +10,8 @@ pub proof fn inverse_goes_in(a: [u8], b: [u8], count: Int, order: BitOrder, m: u
     == register_after(a, count, order, m) ^ algebra.ones(count, m)
 
   if count > 0 {
-    unfold is_inverse(a, b, count, order)
-    unfold is_inverse(a, b, count - 1, order)
     inverse_goes_in(a, b, count - 1, order, m)
     (before, ones) = (register_after(a, count - 1, order, m), algebra.ones(count - 1, m))
-    next_bit_goes_in(a, count - 1, order, m)
-    next_bit_goes_in(b, count - 1, order, m)
-    algebra.one_more(count - 1, m)
     prove bit_at(b, count - 1, order) == bit_at(a, count - 1, order) ^ 1
     algebra.sum_times_x(before, ones, m)
     algebra.regroup(times_x(before, m), times_x(ones, m), bit_at(a, count - 1, order), 1)
@@ -33,18 +28,13 @@ pub proof fn late_frame_goes_in(a: [u8], b: [u8], count: Int, order: BitOrder, m
     == times_x(register_after(a, count, order, m), m) ^ lost ^ bit_at(b, count - 1, order)
 
   lost_before = if bit_at(a, 0, order) == 1 { shifted(1, count - 1, m) } else { 0 }
-  next_bit_goes_in(a, count - 1, order, m)
-  next_bit_goes_in(b, count - 1, order, m)
   if count > 1 {
-    unfold is_one_bit_late(a, b, count, order)
-    unfold is_one_bit_late(a, b, count - 1, order)
     late_frame_goes_in(a, b, count - 1, order, m)
     prove bit_at(b, count - 2, order) == bit_at(a, count - 1, order)
   }
 
   prove register_after(b, count - 1, order, m) == register_after(a, count, order, m) ^ lost_before
   algebra.sum_times_x(register_after(a, count, order, m), lost_before, m)
-  algebra.shift_once_more(1, count - 1, m)
 }
 
 pub spec fn flipped(frame: [u8], pattern: u64, last: Size, order: BitOrder) -> [u8] {

@@ -33,8 +33,6 @@ pub proof fn slip_adds_its_damage(
   }
 }
 
-pub proof fn kind_is_listed(kind: Slip) { claim kinds.has(kind) }
-
 // What arrives after this slip, if the frame has the bit that it loses.
 pub spec fn Slip.of(self, sent: [u8], count: Size, order: BitOrder) -> [u8] {
   opaque

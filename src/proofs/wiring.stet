@@ -30,10 +30,7 @@ proof fn power_is_a_bit(power: Int, bits: Int) {
 
   claim shifted(1, power, m) == u64(1) << power
 
-  prove (u64(1) <<% power).bit_width() == power + 1 and u64(1) <<% power == u64(1) << power by bits
-  algebra.compare_degrees(u64(1) <<% power, m)
   algebra.already_reduced(u64(1) <<% power, m)
-  algebra.times_shifted_word(1, 1, power, m)
 }
 
 proof fn slip_decides_the_answer(code: Code, kind: Slip, sent: [u8], arrived: [u8]) {
@@ -45,17 +42,6 @@ proof fn slip_decides_the_answer(code: Code, kind: Slip, sent: [u8], arrived: [u
   slip.slip_adds_its_damage(kind, sent, arrived, code.frame_bits(), code.order, code.ring.modulus())
   slip.slip_adds_its_damage(kind, sent, arrived, code.frame_bits(), code.order, code.field.modulus)
   prove code.damage_to(arrived) == code.damage_from(kind)
-}
-
-proof fn slip_has_a_kind(code: Code, sent: [u8], arrived: [u8]) {
-  require code.is_slipped(sent, arrived)
-  claim any kind: Slip { kind.turns(sent, arrived, code.frame_bits(), code.order) }
-
-  is_late = wire.is_one_bit_late(sent, arrived, code.frame_bits(), code.order)
-  (earlier, later) = if is_late { (sent, arrived) } else { (arrived, sent) }
-  first = wire.bit_at(earlier, 0, code.order) == 1
-  last = wire.bit_at(later, code.frame_bits() - 1, code.order) == 1
-  prove Slip { is_late, first, last }.turns(sent, arrived, code.frame_bits(), code.order)
 }
 
 // Adds the product of the two polynomials, times x^power. At the frame's end that changes its last
@@ -98,7 +84,6 @@ proof fn product_keeps_seal(code: Code, a: [u8], b: [u8], c: [u8], power: Size) 
   turns_change_nothing(reduced(p, ring), 1, code.ring.bits)
   algebra.shifts_add(reduced(p, ring), code.ring.bits, power, ring)
   prove code.ring_damage(c) == 0
-  prove code.field_damage(c) == 0
 }
 
 proof fn product_changes_ends(code: Code, a: [u8], b: [u8], c: [u8], power: Size) {
@@ -144,5 +129,4 @@ proof fn slip_can_happen(code: Code, kind: Slip, sealed: [u8]) {
   sent = if has_it { sealed } else { code.other_sealed(sealed, power) }
   arrived = kind.of(sent, code.frame_bits(), code.order)
   slip_decides_the_answer(code, kind, sent, arrived)
-  prove code.is_sealed(sent) and code.is_slipped(sent, arrived) and not code.is_unexplained(arrived)
 }
