@@ -20,6 +20,10 @@ fn time_code(edit bench: timing.Bench, frame_bytes: Size, burst_bits: Int, order
     Code.new(8 * frame_bytes, bits).check_bits()
   })
 
+  bench.time("{name}: ask", timing.inputs([code]), asked => {
+    (asked.rejects_inverted(), asked.rejects_bit_slip())
+  })
+
   bench.time("{name}: seal", hits, ((at, noise)) => {
     frame[at] ^= noise
     code.seal(edit frame)
