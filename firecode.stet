@@ -462,6 +462,7 @@ pub fn Code.locate(self, frame: [u8]) -> Burst? fails FrameError {
   @burst_behind(found, proof_only(@damage_to(frame))) catch e { fail @dead_wire_or(e, frame) }
 }
 
+// What one kind of slip does to any sealed frame. In the ring, x^n is a single bit.
 fn Code.damage_from(self, kind: Slip) -> Damage {
   claim @can_hold(result)
 
