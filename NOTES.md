@@ -4,22 +4,17 @@
 None.
 
 ## Rules that must always hold
-1. One burst that's no longer than I designed for is always mended, wherever it falls, even in the check bits.
+1. A frame with the bits of a sealed one is clean. After one burst that's no longer than I designed for, it's always mended, wherever the burst falls, even in the check bits. That holds whatever the data, and whatever really happened on the wire, so neither frame is ever taken for a dead wire.
 2. A frame that arrives undamaged is never changed, and adding the check bits never changes my data.
 3. A correction that falls outside my frame, even partly, is rejected, and a rejected frame is left as it came.
 4. I can't set up a code that breaks rule 1: a frame that's too long for its polynomials is refused, and so are polynomials that aren't a Fire code for my burst length.
-5. The tally counts each frame once, and a mended one under the length of its burst.
+5. The tally counts each frame once: a mended one under the length of its burst, and a rejected one under its true reason.
 6. Nothing that arrives on the wire can crash or hang the receiver.
-7. When I ask for dead wires to be rejected, all zeros and all ones never come back as a clean or a mended frame.
-8. A frame that I sealed is never taken for a dead wire, whatever its data, even after one burst within the designed length.
-9. One burst that's too long to mend, but within the length that the code detects, never comes back as a clean or a mended frame, wherever it falls.
-10. A frame sized for my data holds it, and no shorter frame of whole bytes would.
-11. Each rejected frame is tallied once, under its true reason.
-12. When I ask for dead wires to be rejected, one that picked up a single burst within the designed length is never tallied as unmendable.
-13. `locate` and `mend` always give the same answer for the same frame.
-14. A frame with the bits of a sealed one is clean, and one with the bits of a sealed one after a designed burst is mended, whatever really happened on the wire.
-15. When a code says that it rejects inverted frames, or slipped ones, none ever comes back as a clean or a mended frame.
-16. When it says that it doesn't, some such frame really does get through.
+7. When I ask for dead wires to be rejected, all zeros and all ones never come back as a clean or a mended frame, and a dead wire that picked up a single burst within the designed length is never tallied as unmendable.
+8. One burst that's too long to mend, but within the length that the code detects, never comes back as a clean or a mended frame, wherever it falls.
+9. A frame sized for my data holds it, and no shorter frame of whole bytes would.
+10. `locate` and `mend` always give the same answer for the same frame.
+11. When a code says that it rejects inverted frames, or slipped ones, none ever comes back as a clean or a mended frame. When it says that it doesn't, some such frame really does get through.
 
 ## Other rules
 - A frame's length includes its check bits. It's counted in bits, as a burst is.

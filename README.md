@@ -131,25 +131,20 @@ These times are from bench/, on one core of an AMD EPYC. Setup takes 10 to 100 Â
 
 ## What's proved
 These hold for every code that setup accepts, in both bit orders, with or without `reject_dead_wire` and `detect_bits`. The designed length is `burst_bits`. The claims are in firecode.stet, and proved.stet has the whole trip from sender to receiver. The numbers are those of the rules in NOTES.md.
-1. **Every burst within the designed length is mended.** Whatever happens to one such run of a sealed frame's bits, `mend` gives back the frame that was sent, and reports that burst.
+1. **Every burst within the designed length is mended.** Whatever happens to one such run of a sealed frame's bits, `mend` gives back the frame that was sent, and reports that burst. A frame is clean just if it has the bits of a sealed one, and is mended just if it has the bits of a sealed one after a burst within the designed length. A sealed frame that arrives undamaged, or with one burst within the designed length, is never taken for a dead wire.
 2. `seal` changes nothing but the check bits, and only refuses a buffer of the wrong size, which it leaves alone. What it seals reads as clean, and a clean frame is never changed, even by sealing it again.
-3. When `mend` reports a burst, that burst lies wholly inside the frame and is no longer than the designed length. Only the bits that it reports were flipped, and the frame now reads as clean. That needn't be the frame that was sent, if the damage was more than rules 1 and 9 cover. A rejected frame is left as it came.
+3. When `mend` reports a burst, that burst lies wholly inside the frame and is no longer than the designed length. Only the bits that it reports were flipped, and the frame now reads as clean. That needn't be the frame that was sent, if the damage was more than rules 1 and 8 cover. A rejected frame is left as it came.
 4. Setup accepts exactly the lengths and polynomials that make a Fire code, fit the package's limits and leave room for data. So it refuses a field polynomial that has factors, and a frame that's too long for its polynomials.
    - The code has the lengths, bit order and polynomials that you asked for, and detects at least the length that you asked for.
    - If setup refuses a frame's length for your own polynomials, the length that it names is accepted.
    - Left to choose, it takes a ring of `burst_bits + detect_bits - 1` bits. It has one field polynomial listed for each degree, and takes the first that covers the frame, from degree `burst_bits` up.
-5. A new tally's counts are all 0. Each call of `mend` adds one, under clean, rejected or its burst's length, and changes no other count. `mended()` and `frames()` are the sums of those counts.
+5. A new tally's counts are all 0. Each call of `mend` adds one, under clean, rejected or its burst's length, and changes no other count. `mended()` and `frames()` are the sums of those counts. Each rejected frame adds one to just one of `wrong_size`, `dead_wire` and `unmendable`: the first if its size is wrong, the second if it's a dead wire as in rule 7, and otherwise the third. `rejected` is always their sum.
 6. No call loops forever, and nothing that arrives on the wire causes a panic. A call only panics if you give `tally.bursts` a length outside 1 to 32, or if a tally reaches 2^63 frames, which is the `panic` that `stet add` mentions. `seal`, `mend`, `rejects_inverted` and `rejects_bit_slip` never allocate.
-7. **With `reject_dead_wire`, a frame of all zeros or all ones fails with `:dead_wire`.** It still does after one burst within the designed length, unless a sealed frame with such a burst could have the same bits. Then it's mended into a false reading, which is common in some codes (see the table of dead wires above). No other frame fails with `:dead_wire`, and none does without the option.
-8. A sealed frame that arrives undamaged, or with one burst within the designed length, is never taken for a dead wire.
-9. **One burst that's too long to mend, but no longer than `code.detect_bits()`, is always rejected** by `locate` and `mend`, wherever it falls in a sealed frame.
-10. A frame from `Code.for_data` is whole bytes and holds your data, and no shorter one that `Code.new` accepts would. It's the code that `Code.new` gives for that length. No size of 1 or more is refused if some such frame holds it, and `:data_out_of_range` names just the most that any does.
-11. Each rejected frame adds one to just one of `wrong_size`, `dead_wire` and `unmendable`: the first if its size is wrong, the second if it's a dead wire as in rule 7, and otherwise the third. `rejected` is always their sum.
-12. With `reject_dead_wire`, a dead wire that picked up one burst within the designed length is never tallied as unmendable, or as clean. It's counted under `dead_wire` or mended, as in rule 7.
-13. `locate` and `mend` give the same answer for any frame: the same burst, none, or the same error.
-14. A frame is clean just if it has the bits of a sealed one, and is mended just if it has the bits of a sealed one after a burst within the designed length.
-15. **If `rejects_inverted()` is true, every inverted frame is rejected. If `rejects_bit_slip()` is, so is every frame that's read one bit late or early.** That's for frames that the code sealed, with no other damage.
-16. If `rejects_inverted()` is false, every such inverted frame gets through. If `rejects_bit_slip()` is, some sealed frame gets through after some slip of one bit.
+7. **With `reject_dead_wire`, a frame of all zeros or all ones fails with `:dead_wire`.** It still does after one burst within the designed length, unless a sealed frame with such a burst could have the same bits. Then it's mended into a false reading, which is common in some codes (see the table of dead wires above). No other frame fails with `:dead_wire`, and none does without the option. With `reject_dead_wire`, a dead wire that picked up one burst within the designed length is never tallied as unmendable, or as clean.
+8. **One burst that's too long to mend, but no longer than `code.detect_bits()`, is always rejected** by `locate` and `mend`, wherever it falls in a sealed frame.
+9. A frame from `Code.for_data` is whole bytes and holds your data, and no shorter one that `Code.new` accepts would. It's the code that `Code.new` gives for that length. No size of 1 or more is refused if some such frame holds it, and `:data_out_of_range` names just the most that any does.
+10. `locate` and `mend` give the same answer for any frame: the same burst, none, or the same error.
+11. **If `rejects_inverted()` is true, every inverted frame is rejected. If `rejects_bit_slip()` is, so is every frame that's read one bit late or early.** That's for frames that the code sealed, with no other damage. If `rejects_inverted()` is false, every such inverted frame gets through. If `rejects_bit_slip()` is, some sealed frame gets through after some slip of one bit.
 
 Two more things are proved of ends that have the same frame length, bit order and polynomials.
 - If only one has `reject_dead_wire`, every undamaged frame is rejected. A damaged one can still be mended wrongly.
