@@ -1,5 +1,6 @@
 // Codes and frames that several test files use.
 
+import codec
 import firecode { BitOrder, Burst, Code, Polynomials }
 import random
 import ./plain
@@ -7,11 +8,21 @@ import ./plain
 // The code on GSM's control channels: (x^23 + 1)(x^17 + x^3 + 1).
 pub const gsm = Polynomials { ring_bits: 23, field: 0x2_0009 }
 
+// The code in README.md's first example, unless an argument says otherwise.
+pub fn shed_code(
+  data_bytes: Int = 10,
+  order: BitOrder = :low_first,
+  reject_dead_wire: Bool = true,
+) -> Code {
+  Code.for_data(data_bytes, 8, none, order, reject_dead_wire, detect_bits: 24)
+}
+
 // Draws a code with any ring that's allowed, and any irreducible polynomial, primitive or not.
 pub fn random_code(
   edit rng: random.Rng,
   max_burst_bits: Int,
   max_frame_bits: Int,
+  order: BitOrder = :high_first,
   reject_dead_wire: Bool = false,
 ) -> Code {
   burst_bits = 1 + rng.below(max_burst_bits)
@@ -21,7 +32,7 @@ pub fn random_code(
     field = u64((1 << degree) | rng.below(1 << degree) | 1)
     frame_bits = 1 + rng.below(max_frame_bits)
     polynomials = Polynomials { ring_bits, field }
-    return Code.new(frame_bits, burst_bits, polynomials, :high_first, reject_dead_wire) catch _ {
+    return Code.new(frame_bits, burst_bits, polynomials, order, reject_dead_wire) catch _ {
       continue
     }
   }
@@ -36,10 +47,17 @@ pub fn generator_of(code: Code) -> List<Bool> {
   plain.generator(code.polynomials().ring_bits, code.polynomials().field)
 }
 
-pub fn random_frame(edit rng: random.Rng, code: Code) -> List<u8> {
-  var frame = rng.bytes(code.frame_bytes())
+pub fn bytes(hex: Str) -> List<u8> { codec.from_hex(hex.replace(" ", "")) else panic("not hex") }
+
+// Fills the rest of the frame with zeros, and seals it.
+pub fn sealed(code: Code, data: [u8]) -> List<u8> {
+  var frame = data + List.filled(code.frame_bytes() - data.size, u8(0))
   code.seal(edit frame)
   frame
+}
+
+pub fn random_frame(edit rng: random.Rng, code: Code) -> List<u8> {
+  sealed(code, rng.bytes(code.frame_bytes()))
 }
 
 pub fn random_burst(edit rng: random.Rng, code: Code) -> Burst {
@@ -68,6 +86,6 @@ pub fn damaged(frame: [u8], burst: Burst) -> List<u8> {
 }
 
 // Turns bytes whose high bit is sent first into those that put the same bits on the wire, or back.
-pub fn in_order(bytes: [u8], order: BitOrder) -> List<u8> {
-  bytes.map(byte => if order is :high_first { byte } else { byte.reverse_bits() })
+pub fn in_order(frame: [u8], order: BitOrder) -> List<u8> {
+  frame.map(byte => if order is :high_first { byte } else { byte.reverse_bits() })
 }

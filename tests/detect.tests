@@ -1,27 +1,19 @@
 import firecode { BitOrder, Burst, Code, Polynomials, Tally }
 import random
-import ./codes { damaged, every_burst, gsm, in_order, random_code, random_frame }
+import ./codes { damaged, every_burst, gsm, in_order, random_code, random_frame, sealed }
 import ./plain
+import ./receiver { answer }
 
-fn sealed_reading(code: Code) -> List<u8> {
-  var frame = "bin4 6.2 C".bytes + List.filled(6, u8(0))
-  code.seal(edit frame)
-  frame
-}
-
-// Whether a burst makes `mend` fail with the right error, and leave the frame as it came.
-fn rejects(code: Code, order: BitOrder, sent: [u8], start: Int, pattern: u64) -> Bool {
+// Whether a burst makes `mend` fail with the right error.
+fn rejects_burst(code: Code, order: BitOrder, sent: [u8], start: Int, pattern: u64) -> Bool {
   var on_wire = in_order(sent, order), tally = Tally.new()
   plain.flip(edit on_wire, start, pattern)
-  var frame = in_order(on_wire, order)
-  _ = code.mend(edit frame, edit tally) catch e {
-    is_right = e is :not_a_burst | :outside_frame
-      or (e is :dead_wire
-        and plain.looks_dead(plain.bits_of(on_wire)[..code.frame_bits()], code.burst_bits()))
-    return is_right and frame == in_order(on_wire, order)
+  match answer(code, in_order(on_wire, order), edit tally) {
+    :rejected(:not_a_burst | :outside_frame) => true
+    :rejected(:dead_wire) =>
+      plain.looks_dead(plain.bits_of(on_wire)[..code.frame_bits()], code.burst_bits())
+    else => false
   }
-
-  false
 }
 
 test "a burst of 10 bits is rejected by a code that mends 8 and detects 24" {
@@ -29,7 +21,7 @@ test "a burst of 10 bits is rejected by a code that mends 8 and detects 24" {
   expect code.polynomials() == Polynomials { ring_bits: 31, field: 0x11d }
   expect code.data_bits() == 89 and code.detect_bits() == 24
 
-  var frame = sealed_reading(code), tally = Tally.new()
+  var frame = sealed(code, "bin4 6.2 C"), tally = Tally.new()
   expect frame[..10] == [0x62, 0x69, 0x6e, 0x34, 0x20, 0x36, 0x2e, 0x32, 0x20, 0x43]
   expect frame[10..] == [0x00, 0xac, 0x35, 0x61, 0x06, 0x0c]
 
@@ -45,7 +37,7 @@ test "without the option, the same burst is mended wrongly" {
   code = Code.new(128, 8, order: :low_first, reject_dead_wire: true)
   expect code.detect_bits() == 8
 
-  var frame = sealed_reading(code), tally = Tally.new()
+  var frame = sealed(code, "bin4 6.2 C"), tally = Tally.new()
   frame[5] ^= 0x03
   frame[6] ^= 0x02
   expect code.mend(edit frame, edit tally) is some(Burst { start: 19, length: 8, .. })
@@ -69,7 +61,7 @@ test "in small codes, every short burst is mended and every longer one is reject
 
   for pattern in (1 << burst_bits) + 1..1 << detect_bits by 2 {
     for start in 0..=frame_bits - u64(pattern).bit_width() {
-      expect rejects(code, order, sent, start, u64(pattern))
+      expect rejects_burst(code, order, sent, start, u64(pattern))
     }
   }
 }
@@ -77,7 +69,7 @@ test "in small codes, every short burst is mended and every longer one is reject
 test "under any polynomials, a burst of each length that's only detected is rejected" (seed: u64) {
   var rng = random.new(seed)
   reject_dead_wire = rng.chance(0.5)
-  code = random_code(edit rng, 31, 400, reject_dead_wire)
+  code = random_code(edit rng, 31, 400, :high_first, reject_dead_wire)
   expect code.detect_bits() == code.polynomials().ring_bits - code.burst_bits() + 1
 
   sent = random_frame(edit rng, code)
@@ -86,7 +78,7 @@ test "under any polynomials, a burst of each length that's only detected is reje
     ends = (1 << (length - 1)) | 1
     for pattern in [ends, ends | rng.below(ends)] {
       start = rng.below(code.frame_bits() - length + 1)
-      expect rejects(code, :high_first, sent, start, u64(pattern))
+      expect rejects_burst(code, :high_first, sent, start, u64(pattern))
     }
   }
 }
@@ -104,7 +96,7 @@ test "a length to detect that's out of range is refused, straight after a bad bu
 test "each further bit to detect takes a check bit" {
   (asked, left_out) = (Code.new(128, 8, detect_bits: 8), Code.new(128, 8))
   expect asked.polynomials() == left_out.polynomials() and asked.detect_bits() == 8
-  expect sealed_reading(asked) == sealed_reading(left_out)
+  expect sealed(asked, "bin4 6.2 C") == sealed(left_out, "bin4 6.2 C")
   expect Code.new(128, 8, detect_bits: 56).check_bits() == 71
   expect Code.new(39, 8, detect_bits: 24) fails :frame_too_short(40)
 }
@@ -119,7 +111,7 @@ test "a receiver that names the sender's polynomials can mend less and detect mo
   receiver = Code.new(128, 4, Polynomials { ring_bits: 23, field: 0x1053 }, :low_first)
   expect receiver.detect_bits() == 20
 
-  sent = sealed_reading(sender)
+  sent = sealed(sender, "bin4 6.2 C")
   var frame = copy sent, tally = Tally.new()
   expect receiver.mend(edit frame, edit tally) is none
 

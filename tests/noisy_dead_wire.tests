@@ -2,34 +2,15 @@
 
 import firecode { BitOrder, Burst, Code, FrameError, Tally }
 import random
-import ./codes { damaged, every_burst, in_order, random_code }
+import ./codes { damaged, every_burst, in_order, random_code, sealed, shed_code }
 import ./plain
-
-type Answer = clean | mended(Burst) | rejected(FrameError)
-
-fn shed_code(order: BitOrder = :low_first, reject_dead_wire: Bool = true) -> Code {
-  Code.for_data(10, 8, none, order, reject_dead_wire, detect_bits: 24)
-}
+import ./receiver { answer }
 
 // A frame of one level, but for the bytes that are named by their positions.
 fn frame_of(level: u8, named: [(Int, u8)], size: Size = 15) -> List<u8> {
   var frame = List.filled(size, level)
   for (at, byte) in named { frame[at] = byte }
   frame
-}
-
-fn as_answer(burst: Burst?) -> Answer {
-  if burst is some(found) { :mended(found) } else { :clean }
-}
-
-// Also checks that `locate` and `mend` agree, and that a rejected frame is left as it came.
-fn answer(code: Code, arrived: [u8], edit tally: Tally) -> Answer {
-  var frame = copy arrived
-  located = as_answer(code.locate(frame)) catch e { Answer.rejected(e) }
-  mended = as_answer(code.mend(edit frame, edit tally)) catch e { Answer.rejected(e) }
-  expect mended == located
-  if mended is :rejected(_) { expect frame == arrived }
-  mended
 }
 
 fn is_dead(code: Code, frame: [u8]) -> Bool {
@@ -55,8 +36,8 @@ test "the limit is the length that's mended, whatever the code detects" {
 
 test "the burst is measured in the wire's bit order" {
   expect is_dead(shed_code(), frame_of(0, [(4, 0x80), (5, 0x01)]))
-  expect is_unmendable(shed_code(:high_first), frame_of(0, [(4, 0x80), (5, 0x01)]))
-  expect is_dead(shed_code(:high_first), frame_of(0, [(4, 0x01), (5, 0x80)]))
+  expect is_unmendable(shed_code(order: :high_first), frame_of(0, [(4, 0x80), (5, 0x01)]))
+  expect is_dead(shed_code(order: :high_first), frame_of(0, [(4, 0x01), (5, 0x80)]))
 }
 
 test "the burst can be at either end, but doesn't wrap, and the level doesn't change partway" {
@@ -74,8 +55,8 @@ test "spare bits aren't part of the burst" {
 
 test "a dead wire is tallied as one with or without a burst, and a wrong size comes first" {
   code = shed_code()
-  var sent = "bin4 6.2 C".bytes + List.filled(5, u8(0)), tally = Tally.new()
-  code.seal(edit sent)
+  sent = sealed(code, "bin4 6.2 C")
+  var tally = Tally.new()
   expect sent[..10] == [0x62, 0x69, 0x6e, 0x34, 0x20, 0x36, 0x2e, 0x32, 0x20, 0x43]
   expect sent[10..] == [0xce, 0x4b, 0x34, 0x61, 0xe1]
   expect answer(code, sent, edit tally) is :clean
@@ -131,15 +112,14 @@ test "no burst makes a dead wire clean or unmendable, and few make it a frame th
 
 test "under any polynomials, the option only renames the rejections that look dead" (seed: u64) {
   var rng = random.new(seed), tally = Tally.new()
-  drawn = random_code(edit rng, if rng.chance(0.5) { 4 } else { 32 }, 300, reject_dead_wire: true)
-  (size, burst_bits) = (drawn.frame_bits(), drawn.burst_bits())
   order: BitOrder = if rng.chance(0.5) { :low_first } else { :high_first }
-  code = Code.new(size, burst_bits, drawn.polynomials(), order, reject_dead_wire: true)
+  max_burst_bits = if rng.chance(0.5) { 4 } else { 32 }
+  code = random_code(edit rng, max_burst_bits, 300, order, reject_dead_wire: true)
+  (size, burst_bits) = (code.frame_bits(), code.burst_bits())
 
   // Without the option's constant, a frame shows the same damage to a code that lacks the option.
-  without = Code.new(size, burst_bits, drawn.polynomials(), order)
-  var constant = List.filled(code.frame_bytes(), u8(0))
-  code.seal(edit constant)
+  without = Code.new(size, burst_bits, code.polynomials(), order)
+  constant = sealed(code, [])
 
   for length in 1..=burst_bits + 2 {
     var on_wire = List.filled(code.frame_bytes(), if rng.chance(0.5) { u8(0) } else { 0xff })

@@ -56,7 +56,7 @@ test "the chosen code is the first that trying each length finds" {
 test "under any polynomials, the code is the first that trying each length finds" (seed: u64) {
   var rng = random.new(seed)
   reject_dead_wire = rng.chance(0.5)
-  code = random_code(edit rng, 4, 100, reject_dead_wire)
+  code = random_code(edit rng, 4, 100, :high_first, reject_dead_wire)
   expect_as_by_trial(code.burst_bits(), code.polynomials(), reject_dead_wire, code.detect_bits())
 }
 

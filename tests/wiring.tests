@@ -1,26 +1,10 @@
 // Wiring faults that aren't a fan: a swapped pair, a slip, a cut, and ends that differ.
 
-import codec
 import firecode { BitOrder, Burst, Code, Polynomials, Tally }
 import random
-import ./codes { in_order, random_code, random_frame }
+import ./codes { bytes, in_order, random_code, random_frame, sealed, shed_code }
 import ./plain
-
-fn shed_code(
-  data_bytes: Int = 10,
-  order: BitOrder = :low_first,
-  reject_dead_wire: Bool = true,
-) -> Code {
-  Code.for_data(data_bytes, 8, none, order, reject_dead_wire, detect_bits: 24)
-}
-
-fn bytes(hex: Str) -> List<u8> { codec.from_hex(hex.replace(" ", "")) else panic("not hex") }
-
-fn sealed(code: Code, data: [u8]) -> List<u8> {
-  var frame = data + List.filled(code.frame_bytes() - data.size, u8(0))
-  code.seal(edit frame)
-  frame
-}
+import ./receiver { is_rejected }
 
 fn inverted(frame: [u8]) -> List<u8> { frame.map(byte => ~byte) }
 
@@ -41,12 +25,6 @@ fn every_slip(code: Code, sent: [u8], order: BitOrder) -> List<List<u8>> {
   [(1, false), (1, true), (-1, false), (-1, true)].map(((delay, fill)) => {
     slipped(code, sent, order, delay, fill)
   })
-}
-
-fn is_rejected(code: Code, arrived: [u8]) -> Bool {
-  var frame = copy arrived, tally = Tally.new()
-  _ = code.mend(edit frame, edit tally) catch _ { return true }
-  false
 }
 
 test "a swapped pair can look like a fan" {
@@ -189,9 +167,7 @@ test "the answers are true of all the frames of every short code" {
 test "under any polynomials, the answers are true of frames with any data" (seed: u64) {
   var rng = random.new(seed)
   (order, reject_dead_wire) = (BitOrder.all[rng.below(2)], rng.chance(0.8))
-  drawn = random_code(edit rng, if rng.chance(0.7) { 5 } else { 32 }, 400, reject_dead_wire)
-  code =
-    Code.new(drawn.frame_bits(), drawn.burst_bits(), drawn.polynomials(), order, reject_dead_wire)
+  code = random_code(edit rng, if rng.chance(0.7) { 5 } else { 32 }, 400, order, reject_dead_wire)
   expect_true_answers(code, order, List.filled_by(40, _ => random_frame(edit rng, code)))
 }
 
