@@ -8,12 +8,14 @@ fn flip_run(edit frame: [u8], start: Size, length: Size) {
   for bit in start..start + length { frame[bit / 8] ^= u8(0x80) >> (bit % 8) }
 }
 
-fn try_code(code: Code) {
+fn sealed_frame(code: Code) -> List<u8> {
   var frame = List.filled_by(code.frame_bytes(), at => u8.wrap(at * 157 + (at >> 11)))
   code.seal(edit frame)
-  sent = copy frame
+  frame
+}
 
-  var tally = Tally.new()
+fn try_short_bursts(code: Code, sent: [u8]) {
+  var frame = copy sent, tally = Tally.new()
   length = code.burst_bits()
   last_start = code.frame_bits() - length
   for start in [0, last_start / 2, last_start] {
@@ -23,9 +25,11 @@ fn try_code(code: Code) {
       panic("a burst at bit {start} of {code.frame_bits()} wasn't mended")
     }
   }
+}
 
+fn try_long_bursts(code: Code, sent: [u8]) {
+  var frame = copy sent, tally = Tally.new()
   long = code.detect_bits()
-  if long == length { return }
   for start in [0, (code.frame_bits() - long) / 2, code.frame_bits() - long] {
     flip_run(edit frame, start, long)
     _ = code.mend(edit frame, edit tally) catch _ {}
@@ -79,9 +83,7 @@ fn rejects_slips_of(code: Code, sent: [u8]) -> Bool {
   is_rejected(code, late) and is_rejected(code, early)
 }
 
-fn try_answers(code: Code) {
-  var sent = List.filled_by(code.frame_bytes(), at => u8.wrap(at * 157 + (at >> 11)))
-  code.seal(edit sent)
+fn try_answers(code: Code, sent: [u8]) {
   if is_rejected(code, sent.map(byte => ~byte)) != code.rejects_inverted() {
     panic("a code for {code.frame_bits()} bits was wrong about inverted frames")
   }
@@ -112,8 +114,10 @@ fn main() {
       Code.new((1 << 24) - 1 - Int(reject_dead_wire), 1, none, :high_first, reject_dead_wire),
     ]
     for code in codes {
-      try_code(code)
-      try_answers(code)
+      sent = sealed_frame(code)
+      try_short_bursts(code, sent)
+      if code.detect_bits() > code.burst_bits() { try_long_bursts(code, sent) }
+      try_answers(code, sent)
       if reject_dead_wire {
         try_dead_wire(code, 0)
         try_dead_wire(code, 0xff)
