@@ -1,7 +1,8 @@
 import firecode { BitOrder, Code, Polynomials, Tally }
 import random
-import ./codes { damaged, every_burst, gsm, in_order, random_burst, random_code }
+import ./codes { damaged, every_burst, gsm, in_order, random_burst, random_code, sealed }
 import ./plain
+import ./receiver { answer }
 
 test "the check bits of zeros are those that NOTES.md lists" {
   (frame_bits, ring_bits, field, constant) = each(
@@ -187,4 +188,15 @@ test "both dead wires are rejected at every frame length" {
 
 test "the longest frame of all is set up without running through it" {
   expect Code.new(261_993_004_995, 31, reject_dead_wire: true).check_bits() == 93
+}
+
+test "the shortest code with the option has one bit of data" {
+  code = Code.new(5, 1, reject_dead_wire: true)
+  expect (code.data_bits(), code.data_bytes()) == (1, 0)
+  expect sealed(code, [0x00]) == [0x58] and sealed(code, [0x80]) == [0xb0]
+  expect not code.rejects_inverted() and not code.rejects_bit_slip()
+
+  var tally = Tally.new()
+  for byte in 0..256 { _ = answer(code, [u8(byte)], edit tally) }
+  expect (tally.clean, tally.mended(), tally.dead_wire, tally.unmendable) == (16, 80, 64, 96)
 }

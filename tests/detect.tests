@@ -1,6 +1,8 @@
 import firecode { BitOrder, Burst, Code, Polynomials, Tally }
 import random
-import ./codes { damaged, every_burst, gsm, in_order, random_code, random_frame, sealed }
+import ./codes {
+  bytes, damaged, every_burst, gsm, in_order, random_code, random_frame, sealed, shed_code,
+}
 import ./plain
 import ./receiver { answer }
 
@@ -123,4 +125,17 @@ test "a receiver that names the sender's polynomials can mend less and detect mo
   expect receiver.mend(edit frame, edit tally) fails :not_a_burst
   expect sender.mend(edit frame, edit tally) == Burst { start: 58, length: 5, pattern: 0b1_1101 }
   expect frame == sent
+}
+
+test "the example keeps its 81st data bit, and rejects a burst of 24 in its check bits" {
+  code = shed_code()
+  expect code.data_bits() == 81
+
+  var frame = "bin4 6.2 C".bytes + bytes("FF FF FF FF FF"), tally = Tally.new()
+  code.seal(edit frame)
+  expect frame == bytes("62 69 6E 34 20 36 2E 32 20 43 BF 4A 34 E1 59")
+
+  frame[12..].copy_from(bytes("CB 1E A6"))
+  expect code.mend(edit frame, edit tally) fails :not_a_burst
+  expect frame == bytes("62 69 6E 34 20 36 2E 32 20 43 BF 4A CB 1E A6")
 }

@@ -1,6 +1,8 @@
 import firecode { Burst, Code, Tally }
 import random
-import ./codes { damaged, every_burst, generator_of, gsm, random_burst, random_code, random_frame }
+import ./codes {
+  bytes, damaged, every_burst, generator_of, gsm, random_burst, random_code, random_frame, sealed,
+}
 import ./plain
 
 test "every burst is mended, in the data or the check bits, and tallied by its length" {
@@ -132,4 +134,28 @@ test "a frame is mended inside a larger buffer, and its neighbors are left alone
 
   _ = code.mend(edit buffer[16..32], edit tally)
   expect buffer == sent
+}
+
+test "a burst can touch five bytes" {
+  code = Code.for_data(10, 32, order: :low_first, reject_dead_wire: true)
+  var frame = sealed(code, "bin4 6.2 C"), tally = Tally.new()
+  sent = bytes("62 69 6E 34 20 36 2E 32 20 43 30 5D 25 3D 16 59 37 44 7C 5C E5 6C")
+  expect frame == sent
+
+  frame[7..12].copy_from(bytes("D2 DF BC CF 42"))
+  expect code.mend(edit frame, edit tally) == Burst { start: 61, length: 32, pattern: 0xffff_ffff }
+  expect frame == sent
+  expect code.mend(edit frame, edit tally) is none
+  expect (tally.frames(), tally.clean, tally.bursts(32)) == (2, 1, 1)
+}
+
+test "damage that runs into the spare bits is mended only in the frame" {
+  code = Code.new(100, 8, order: :low_first, reject_dead_wire: true)
+  var frame = "bin4 6.2C".bytes + bytes("FF FF FF FF"), tally = Tally.new()
+  code.seal(edit frame)
+  expect frame == bytes("62 69 6E 34 20 36 2E 32 43 1F E6 01 FD")
+
+  frame[12] = 0xc1
+  expect code.mend(edit frame, edit tally) == Burst { start: 98, length: 2, pattern: 0b11 }
+  expect frame == bytes("62 69 6E 34 20 36 2E 32 43 1F E6 01 CD")
 }

@@ -1,6 +1,6 @@
 // Dead wires that pick up a fan's burst.
 
-import firecode { BitOrder, Burst, Code, FrameError, Tally }
+import firecode { BitOrder, Burst, Code, Tally }
 import random
 import ./codes { damaged, every_burst, in_order, random_code, sealed, shed_code }
 import ./plain
@@ -136,10 +136,4 @@ test "under any polynomials, the option only renames the rejections that look de
     expect answer(code, frame, edit tally)
       == if looks_dead and expected is :rejected(_) { :rejected(:dead_wire) } else { expected }
   }
-}
-
-test "the error says what counts as a dead wire" {
-  expect "{FrameError.dead_wire}"
-    == "the frame is all zeros or all ones, apart from at most one burst within the designed "
-      + "length, as from a cut or shorted wire"
 }

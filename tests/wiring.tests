@@ -2,7 +2,7 @@
 
 import firecode { BitOrder, Burst, Code, Polynomials, Tally }
 import random
-import ./codes { bytes, in_order, random_code, random_frame, sealed, shed_code }
+import ./codes { bytes, gsm, in_order, random_code, random_frame, sealed, shed_code }
 import ./plain
 import ./receiver { is_rejected }
 
@@ -105,6 +105,15 @@ test "a code says whether it rejects those frames" {
     (Code.new(279, 5, reject_dead_wire: true), (true, false)),
   )
   expect (code.rejects_inverted(), code.rejects_bit_slip()) == answers
+}
+
+test "GSM's code rejects inverted frames, and with the option, slipped ones too" {
+  code = Code.new(224, 12, gsm, reject_dead_wire: true)
+  expect sealed(code, []) == List.filled(23, u8(0)) + bytes("F9 55 FF F2 AB")
+  expect code.rejects_inverted() and code.rejects_bit_slip()
+
+  without = Code.new(224, 12, gsm)
+  expect without.rejects_inverted() and not without.rejects_bit_slip()
 }
 
 test "with the option, a slip can still look like a fan" {
