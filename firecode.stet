@@ -22,6 +22,7 @@ import ./src/mark as marks { Mark }
 import ./src/ring {
   Ring, Trapped, only_one_burst_explains, ring_tells_bursts_apart, turns_change_nothing,
 }
+import ./src/setup { Setup }
 import ./src/sizing
 import ./src/slip { Slip }
 import ./src/tally as counts
@@ -98,12 +99,10 @@ pub fn Code.new(
   reject_dead_wire: Bool = false,
   detect_bits: Int? = none,
 ) -> Code fails SetupError {
-  spec wanted =
-    polynomials else design.choice(frame_bits, burst_bits, reject_dead_wire, detect_bits)
+  spec setup = Setup { burst_bits, polynomials, order, reject_dead_wire, detect_bits }
+  spec wanted = polynomials else setup.choice(frame_bits)
 
-  claim succeeds
-    == (wanted is some(pair)
-      and design.is_fire_code(frame_bits, burst_bits, pair, reject_dead_wire, detect_bits))
+  claim succeeds == (wanted is some(pair) and setup.is_fire_code(frame_bits, pair))
 
   // The code is the one that was asked for.
   claim if succeeds {
@@ -126,19 +125,20 @@ pub fn Code.new(
 
   // A caller who takes a refusal's advice on the frame's length isn't refused again.
   claim if polynomials is some(pair) and fails :frame_too_short(least) {
-    design.is_fire_code(least, burst_bits, pair, reject_dead_wire, detect_bits)
+    setup.is_fire_code(least, pair)
   }
 
   claim if polynomials is some(pair) and fails :frame_too_long(most) {
-    design.is_fire_code(most, burst_bits, pair, reject_dead_wire, detect_bits)
+    setup.is_fire_code(most, pair)
   }
 
   claim never panics
   claim terminates
 
+  options = Setup { burst_bits, polynomials, order, reject_dead_wire, detect_bits }
   checked = match polynomials {
-    some(given) => design.check(frame_bits, burst_bits, given, reject_dead_wire, detect_bits)
-    none => design.choose(frame_bits, burst_bits, reject_dead_wire, detect_bits)
+    some(given) => design.check(frame_bits, options, given)
+    none => design.choose(frame_bits, options)
   }
 
   ring = Ring.new(checked.ring_bits)
@@ -173,7 +173,7 @@ pub fn Code.for_data(
   reject_dead_wire: Bool = false,
   detect_bits: Int? = none,
 ) -> Code fails SetupError {
-  spec setup = sizing.Setup { burst_bits, polynomials, reject_dead_wire, detect_bits }
+  spec setup = Setup { burst_bits, polynomials, order, reject_dead_wire, detect_bits }
 
   claim if succeeds {
     result.frame_bits() % 8 == 0 and result.data_bytes() >= data_bytes
@@ -191,9 +191,10 @@ pub fn Code.for_data(
   claim never panics
   claim terminates
 
+  options = Setup { burst_bits, polynomials, order, reject_dead_wire, detect_bits }
   frame_bits = match polynomials {
-    some(given) => sizing.fit_given(data_bytes, burst_bits, given, reject_dead_wire, detect_bits)
-    none => sizing.fit_chosen(data_bytes, burst_bits, reject_dead_wire, detect_bits)
+    some(given) => sizing.fit_given(data_bytes, options, given)
+    none => sizing.fit_chosen(data_bytes, options)
   }
 
   Code.new(frame_bits, burst_bits, polynomials, order, reject_dead_wire, detect_bits)

@@ -2,7 +2,7 @@
 // and no `Burst`, so a slip in how the other claims define those can't make it say less.
 
 import ./firecode { BitOrder, Code, Polynomials, Tally }
-import ./src/sizing
+import ./src/setup { Setup }
 import ./src/wire
 
 // Whatever happens to the bits in `from..to`, if that's no longer than the designed burst, the
@@ -381,7 +381,7 @@ pub fn no_frame_beats_the_sized_one(
   }
 
   if frame_bits % 8 != 0 or not 1 <= data_bytes <= tried.data_bytes() { return proof_only(true) }
-  prove sizing.Setup { burst_bits, polynomials, reject_dead_wire, detect_bits }.room(frame_bits / 8)
+  prove Setup { burst_bits, polynomials, order, reject_dead_wire, detect_bits }.room(frame_bits / 8)
     == tried.data_bytes()
 
   sized = Code.for_data(

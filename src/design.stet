@@ -9,6 +9,7 @@ part proofs/lengths
 
 import ./algebra
 import ./gf2
+import ./setup { Setup }
 
 // Each remainder is kept in one machine word, which sets these limits.
 pub const max_burst_bits = 32
@@ -86,36 +87,32 @@ pub fn Design.polynomials(self) -> Polynomials {
 
 pub fn Design.check_bits(self) -> Size { @ring_bits + gf2.degree(@field) }
 
-pub fn check(
-  frame_bits: Int,
-  burst_bits: Int,
-  polynomials: Polynomials,
-  reject_dead_wire: Bool = false,
-  detect_bits: Int? = none,
-) -> Design {
-  claim succeeds == is_fire_code(frame_bits, burst_bits, polynomials, reject_dead_wire, detect_bits)
+// The polynomials are the setup's own, or those that `choose` took for it.
+pub fn check(frame_bits: Int, setup: Setup, polynomials: Polynomials) -> Design {
+  claim succeeds == setup.is_fire_code(frame_bits, polynomials)
   claim if succeeds {
-    result.frame_bits == frame_bits and result.burst_bits == burst_bits
+    result.frame_bits == frame_bits and result.burst_bits == setup.burst_bits
   }
 
-  claim if succeeds { result.reject_dead_wire == reject_dead_wire }
+  claim if succeeds { result.reject_dead_wire == setup.reject_dead_wire }
   claim if succeeds { result.polynomials() == polynomials }
   claim if fails SetupError.field_has_factors { not algebra.is_field(polynomials.field) }
 
   // A refusal that blames the frame's length names the nearest one that's accepted.
   claim if fails SetupError.frame_too_short(least) {
     frame_bits < least
-      and is_fire_code(least, burst_bits, polynomials, reject_dead_wire, detect_bits)
-      and not is_fire_code(least - 1, burst_bits, polynomials, reject_dead_wire, detect_bits)
+      and setup.is_fire_code(least, polynomials)
+      and not setup.is_fire_code(least - 1, polynomials)
   }
 
   claim if fails SetupError.frame_too_long(most) {
     frame_bits > most
-      and is_fire_code(most, burst_bits, polynomials, reject_dead_wire, detect_bits)
-      and not is_fire_code(most + 1, burst_bits, polynomials, reject_dead_wire, detect_bits)
+      and setup.is_fire_code(most, polynomials)
+      and not setup.is_fire_code(most + 1, polynomials)
   }
 
-  longest = check_polynomials(burst_bits, polynomials, reject_dead_wire, detect_bits)
+  longest = check_polynomials(setup, polynomials)
+  Setup { burst_bits, reject_dead_wire, .. } = setup
   Polynomials { ring_bits, field } = polynomials
   degree = gf2.degree(field)
   if frame_bits > longest { fail SetupError.frame_too_long(longest) }
@@ -129,87 +126,53 @@ pub fn check(
 }
 
 // Makes the refusals that don't blame the frame's length, and returns the longest frame.
-pub fn check_polynomials(
-  burst_bits: Int,
-  polynomials: Polynomials,
-  reject_dead_wire: Bool,
-  detect_bits: Int?,
-) -> Size {
+pub fn check_polynomials(setup: Setup, polynomials: Polynomials) -> Size {
   Polynomials { ring_bits, field } = polynomials
-  needed = shortest_ring(burst_bits, detect_bits)
+  needed = shortest_ring(setup)
   if ring_bits < needed { fail SetupError.ring_too_short(needed) }
   if ring_bits > max_ring_bits { fail SetupError.ring_too_long(max_ring_bits) }
 
   // A degree of 1 never passes the later tests, so a refusal doesn't suggest it.
   degree = gf2.degree(field)
-  if degree < burst_bits { fail SetupError.field_degree_too_low(max(burst_bits, 2)) }
+  if degree < setup.burst_bits {
+    fail SetupError.field_degree_too_low(max(setup.burst_bits, 2))
+  }
+
   if degree > gf2.max_degree { fail SetupError.field_degree_too_high(gf2.max_degree) }
   period = gf2.period(field) else fail SetupError.field_has_factors
   if ring_bits % period == 0 { fail SetupError.field_divides_ring }
 
-  longest = longest_frame(ring_bits, period, reject_dead_wire)
+  longest = longest_frame(ring_bits, period, setup.reject_dead_wire)
   if longest <= ring_bits + degree { fail SetupError.no_room_for_data }
   longest
 }
 
-// The conditions of Fire's theorem, this package's limits, and room for one bit of data.
-pub spec fn is_fire_code(
-  frame_bits: Int,
-  burst_bits: Int,
-  polynomials: Polynomials,
-  reject_dead_wire: Bool,
-  detect_bits: Int?,
-) -> Bool {
-  Polynomials { ring_bits, field } = polynomials
-  1 <= burst_bits <= gf2.degree(field) <= 32
-    and least_ring(burst_bits, detect_bits) is some(least)
-    and least <= ring_bits <= 63
-    and gf2.period(field) is some(period)
-    and ring_bits % period != 0
-    and ring_bits + gf2.degree(field) < frame_bits <= ring_bits * (period / period.gcd(ring_bits))
-    and not (reject_dead_wire and ring_bits == 1 and frame_bits == period)
-}
-
-// The ring that these lengths need, or none if either is out of range.
-pub spec fn least_ring(burst_bits: Int, detect_bits: Int?) -> Int? {
-  (b, d) = (burst_bits, detect_bits else burst_bits)
-  if 1 <= b <= d <= 64 - b { b + d - 1 } else { none }
-}
-
 // Takes the shortest ring, and the lowest primitive polynomial that's enough for the frame.
 // A sender and a receiver choose separately, so changing this would change the wire format.
-pub fn choose(
-  frame_bits: Int,
-  burst_bits: Int,
-  reject_dead_wire: Bool = false,
-  detect_bits: Int? = none,
-) -> Design {
+pub fn choose(frame_bits: Int, setup: Setup) -> Design {
   claim succeeds
-    == (choice(frame_bits, burst_bits, reject_dead_wire, detect_bits) is some(chosen)
-      and is_fire_code(frame_bits, burst_bits, chosen, reject_dead_wire, detect_bits))
+    == (setup.choice(frame_bits) is some(chosen) and setup.is_fire_code(frame_bits, chosen))
   claim if succeeds {
-    result.frame_bits == frame_bits and result.burst_bits == burst_bits
+    result.frame_bits == frame_bits and result.burst_bits == setup.burst_bits
   }
 
-  claim if succeeds { result.reject_dead_wire == reject_dead_wire }
-  claim if succeeds {
-    choice(frame_bits, burst_bits, reject_dead_wire, detect_bits) == result.polynomials()
-  }
+  claim if succeeds { result.reject_dead_wire == setup.reject_dead_wire }
+  claim if succeeds { setup.choice(frame_bits) == result.polynomials() }
 
-  ring_bits = shortest_ring(burst_bits, detect_bits)
+  ring_bits = shortest_ring(setup)
 
   // A higher degree can cover less, if its period shares a factor with the ring's length. One that
   // covers no more than its own check bits is no use, as happens if its period divides that length.
   var longest_seen = 0
-  for degree in burst_bits..=gf2.max_degree {
-    invariant least_degree(frame_bits, ring_bits, degree, reject_dead_wire)
-      == least_degree(frame_bits, ring_bits, burst_bits, reject_dead_wire)
+  for degree in setup.burst_bits..=gf2.max_degree {
+    invariant setup.least_degree(frame_bits, ring_bits, degree)
+      == setup.least_degree(frame_bits, ring_bits, setup.burst_bits)
 
     period = (1 << degree) - 1
-    longest = longest_frame(ring_bits, period, reject_dead_wire)
+    longest = longest_frame(ring_bits, period, setup.reject_dead_wire)
     if ring_bits + degree < longest and frame_bits <= longest {
       polynomials = Polynomials { ring_bits, field: gf2.lowest_primitive(degree) }
-      return check(frame_bits, burst_bits, polynomials, reject_dead_wire, detect_bits)
+      return check(frame_bits, setup, polynomials)
     }
 
     longest_seen = max(longest_seen, longest)
@@ -218,40 +181,8 @@ pub fn choose(
   fail SetupError.frame_too_long(longest_seen)
 }
 
-// The least degree, of `from` or more, whose primitive polynomials cover both this frame and one
-// with a bit of data.
-pub spec fn least_degree(
-  frame_bits: Int,
-  ring_bits: RingBits,
-  from: Int,
-  reject_dead_wire: Bool,
-) -> Int? {
-  require from >= 1
-  decreases 33 - from
-  claim if result is some(degree) { from <= degree <= 32 }
-
-  if from > 32 { return none }
-  period = (1 << from) - 1
-  longest = ring_bits * (period / period.gcd(ring_bits)) - Int(reject_dead_wire and ring_bits == 1)
-  if max(frame_bits, ring_bits + from + 1) <= longest {
-    from
-  } else {
-    least_degree(frame_bits, ring_bits, from + 1, reject_dead_wire)
-  }
-}
-
-pub spec fn choice(
-  frame_bits: Int,
-  burst_bits: Int,
-  reject_dead_wire: Bool,
-  detect_bits: Int?,
-) -> Polynomials? {
-  ring_bits = least_ring(burst_bits, detect_bits) else return none
-  degree = least_degree(frame_bits, ring_bits, burst_bits, reject_dead_wire) else return none
-  Polynomials { ring_bits, field: gf2.lowest_primitive(degree) }
-}
-
-pub fn shortest_ring(burst_bits: Int, detect_bits: Int?) -> RingBits {
+pub fn shortest_ring(setup: Setup) -> RingBits {
+  Setup { burst_bits, detect_bits, .. } = setup
   if not 1 <= burst_bits <= max_burst_bits { fail SetupError.burst_out_of_range }
   detected = detect_bits else burst_bits
   if not burst_bits <= detected <= max_ring_bits + 1 - burst_bits {

@@ -2,40 +2,41 @@
 
 part of sizing
 
-spec fn Setup.chooses_ring(self, ring_bits: RingBits) -> Bool {
-  @polynomials is none and design.least_ring(@burst_bits, @detect_bits) == ring_bits
+spec fn chooses_ring(setup: Setup, ring_bits: RingBits) -> Bool {
+  setup.polynomials is none and setup.least_ring() == ring_bits
 }
 
 // The longest frame that a primitive polynomial of this degree covers.
-spec fn Setup.longest(self, degree: Int, ring_bits: RingBits) -> Int {
+spec fn longest_for_degree(setup: Setup, degree: Int, ring_bits: RingBits) -> Int {
   opaque
 
   if not 1 <= degree <= 32 { return 0 }
   period = (1 << degree) - 1
-  ring_bits * (period / period.gcd(ring_bits)) - Int(@reject_dead_wire and ring_bits == 1)
+  ring_bits * (period / period.gcd(ring_bits)) - Int(setup.reject_dead_wire and ring_bits == 1)
 }
 
-spec fn Setup.degree_room(self, degree: Int, ring_bits: RingBits) -> Int {
-  @longest(degree, ring_bits) / 8 - (ring_bits + degree + 7) / 8
+spec fn degree_room(setup: Setup, degree: Int, ring_bits: RingBits) -> Int {
+  longest_for_degree(setup, degree, ring_bits) / 8 - (ring_bits + degree + 7) / 8
 }
 
-spec fn Setup.most_below(self, end: Int, ring_bits: RingBits) -> Int {
-  decreases end - @burst_bits
+spec fn most_below(setup: Setup, end: Int, ring_bits: RingBits) -> Int {
+  decreases end - setup.burst_bits
   claim result >= 0
-  claim every degree in @burst_bits..end { @degree_room(degree, ring_bits) <= result }
+  claim every degree in setup.burst_bits..end { degree_room(setup, degree, ring_bits) <= result }
 
-  if end <= @burst_bits { return 0 }
-  max(@most_below(end - 1, ring_bits), @degree_room(end - 1, ring_bits))
+  if end <= setup.burst_bits { return 0 }
+  max(most_below(setup, end - 1, ring_bits), degree_room(setup, end - 1, ring_bits))
 }
 
 proof fn least_degree_covers(setup: Setup, ring_bits: RingBits, bits: Int, from: Int, other: Int) {
-  spec least = design.least_degree(bits, ring_bits, from, setup.reject_dead_wire)
+  spec least = setup.least_degree(bits, ring_bits, from)
 
   require from >= 1
   decreases 33 - from
 
-  claim if least is some(degree) { bits <= setup.longest(degree, ring_bits) }
-  claim if from <= other <= 32 and ring_bits + other < bits <= setup.longest(other, ring_bits) {
+  claim if least is some(degree) { bits <= longest_for_degree(setup, degree, ring_bits) }
+  claim if from <= other <= 32
+      and ring_bits + other < bits <= longest_for_degree(setup, other, ring_bits) {
     least is some(degree) and degree <= other
   }
 
@@ -44,9 +45,9 @@ proof fn least_degree_covers(setup: Setup, ring_bits: RingBits, bits: Int, from:
 
 // A frame that holds more than the degrees below `end` can has the check bits of a higher one.
 proof fn more_needs_a_higher_degree(setup: Setup, ring_bits: RingBits, end: Int, bytes: Int) {
-  require setup.chooses_ring(ring_bits),
+  require chooses_ring(setup, ring_bits),
     end >= 1,
-    setup.room(bytes) > setup.most_below(end, ring_bits)
+    setup.room(bytes) > most_below(setup, end, ring_bits)
   claim end <= 32 and setup.room(bytes) + (ring_bits + end + 7) / 8 <= bytes
 
   least_degree_covers(setup, ring_bits, 8 * bytes, setup.burst_bits, 0)
@@ -55,14 +56,13 @@ proof fn more_needs_a_higher_degree(setup: Setup, ring_bits: RingBits, end: Int,
 proof fn degree_holds_its_room(setup: Setup, ring_bits: RingBits, degree: Int, data_bytes: Int) {
   spec bytes = data_bytes + (ring_bits + degree + 7) / 8
 
-  require setup.chooses_ring(ring_bits), setup.burst_bits <= degree <= 32
-  require 1 <= data_bytes <= setup.degree_room(degree, ring_bits)
+  require chooses_ring(setup, ring_bits), setup.burst_bits <= degree <= 32
+  require 1 <= data_bytes <= degree_room(setup, degree, ring_bits)
 
   claim setup.room(bytes) >= data_bytes
 
   least_degree_covers(setup, ring_bits, 8 * bytes, setup.burst_bits, degree)
-  if design.least_degree(8 * bytes, ring_bits, setup.burst_bits, setup.reject_dead_wire)
-      is some(least) {
+  if setup.least_degree(8 * bytes, ring_bits, setup.burst_bits) is some(least) {
     covering_degree_is_accepted(setup, ring_bits, least, 8 * bytes)
   }
 }
@@ -70,10 +70,10 @@ proof fn degree_holds_its_room(setup: Setup, ring_bits: RingBits, degree: Int, d
 proof fn covering_degree_is_accepted(setup: Setup, ring_bits: RingBits, degree: Int, bits: Int) {
   spec pair = Polynomials { ring_bits, field: gf2.lowest_primitive(degree) }
 
-  require setup.chooses_ring(ring_bits), setup.burst_bits <= degree <= 32
-  require ring_bits + degree < bits <= setup.longest(degree, ring_bits)
+  require chooses_ring(setup, ring_bits), setup.burst_bits <= degree <= 32
+  require ring_bits + degree < bits <= longest_for_degree(setup, degree, ring_bits)
 
-  claim design.is_fire_code(bits, setup.burst_bits, pair, setup.reject_dead_wire, setup.detect_bits)
+  claim setup.is_fire_code(bits, pair)
 
   gf2.listed_is_primitive(degree)
 }
@@ -81,8 +81,8 @@ proof fn covering_degree_is_accepted(setup: Setup, ring_bits: RingBits, degree: 
 proof fn first_degree_is_shortest(setup: Setup, ring_bits: RingBits, degree: Int, data_bytes: Int) {
   spec frame_bytes = data_bytes + (ring_bits + degree + 7) / 8
 
-  require setup.chooses_ring(ring_bits), setup.burst_bits <= degree <= 32
-  require setup.most_below(degree, ring_bits) < data_bytes <= setup.degree_room(degree, ring_bits)
+  require chooses_ring(setup, ring_bits), setup.burst_bits <= degree <= 32
+  require most_below(setup, degree, ring_bits) < data_bytes <= degree_room(setup, degree, ring_bits)
 
   claim setup.is_shortest_for(data_bytes, frame_bytes)
 
@@ -97,9 +97,9 @@ proof fn first_degree_is_shortest(setup: Setup, ring_bits: RingBits, degree: Int
 }
 
 proof fn some_frame_holds_most(setup: Setup, ring_bits: RingBits, end: Int) {
-  spec most = setup.most_below(end, ring_bits)
+  spec most = most_below(setup, end, ring_bits)
 
-  require setup.chooses_ring(ring_bits), end <= 33
+  require chooses_ring(setup, ring_bits), end <= 33
   decreases end - setup.burst_bits
 
   claim any bytes: Int { setup.room(bytes) >= most }
@@ -107,7 +107,7 @@ proof fn some_frame_holds_most(setup: Setup, ring_bits: RingBits, end: Int) {
   if most == 0 {
     // An empty frame is refused, so it holds nothing.
     prove setup.room(0) == 0
-  } else if most == setup.most_below(end - 1, ring_bits) {
+  } else if most == most_below(setup, end - 1, ring_bits) {
     some_frame_holds_most(setup, ring_bits, end - 1)
   } else {
     degree_holds_its_room(setup, ring_bits, end - 1, most)
@@ -115,9 +115,9 @@ proof fn some_frame_holds_most(setup: Setup, ring_bits: RingBits, end: Int) {
 }
 
 proof fn best_degree_holds_most(setup: Setup, ring_bits: RingBits) {
-  spec most = setup.most_below(33, ring_bits)
+  spec most = most_below(setup, 33, ring_bits)
 
-  require setup.chooses_ring(ring_bits)
+  require chooses_ring(setup, ring_bits)
 
   claim setup.holds_at_most(most)
 
