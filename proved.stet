@@ -1,19 +1,21 @@
 // The whole trip from sender to receiver, in a user's terms. It mentions no polynomial arithmetic
 // and no `Burst`, so a slip in how the other claims define those can't make it say less.
 
-import ./firecode { BitOrder, Code, Polynomials, Tally }
+import ./firecode { Code, Tally }
 import ./src/setup { Setup }
 import ./src/wire
+
+// Each law holds for any arguments, so one that calls this covers every code that can be set up.
+fn new_code(frame_bits: Int, setup: Setup) -> Code {
+  Setup { burst_bits, polynomials, order, reject_dead_wire, detect_bits } = setup
+  Code.new(frame_bits, burst_bits, polynomials, order, reject_dead_wire, detect_bits)
+}
 
 // Whatever happens to the bits in `from..to`, if that's no longer than the designed burst, the
 // receiver accepts the frame and is left with what was sent. So it's never taken for a dead wire.
 pub fn short_damage_is_undone(
   frame_bits: Int,
-  burst_bits: Int,
-  polynomials: Polynomials?,
-  order: BitOrder,
-  reject_dead_wire: Bool,
-  detect_bits: Int?,
+  setup: Setup,
   message: [u8],
   arrived: [u8],
   from: Size,
@@ -21,19 +23,14 @@ pub fn short_damage_is_undone(
 ) -> ProofOnly<Bool> {
   claim result
 
-  code = Code.new(
-    frame_bits, burst_bits, polynomials, order, reject_dead_wire, detect_bits,
-  ) catch _ {
-    return proof_only(true)
-  }
-
+  code = new_code(frame_bits, setup) catch _ { return proof_only(true) }
   var sent = copy message
   code.seal(edit sent) catch _ { return proof_only(message.size != (frame_bits + 7) / 8) }
 
-  spec is_short = from <= to <= min(from + burst_bits, frame_bits)
-    and wire.differ_only_in(sent, arrived, from, to, order)
+  spec is_short = from <= to <= min(from + setup.burst_bits, frame_bits)
+    and wire.differ_only_in(sent, arrived, from, to, setup.order)
   proof if is_short {
-    firecode.short_damage_is_a_burst(code, sent, arrived, from, to, order)
+    firecode.short_damage_is_a_burst(code, sent, arrived, from, to, setup.order)
   }
 
   var received = copy arrived, tally = Tally.new()
@@ -47,11 +44,7 @@ pub fn short_damage_is_undone(
 // it.
 pub fn long_damage_is_never_a_reading(
   frame_bits: Int,
-  burst_bits: Int,
-  polynomials: Polynomials?,
-  order: BitOrder,
-  reject_dead_wire: Bool,
-  detect_bits: Int?,
+  setup: Setup,
   message: [u8],
   arrived: [u8],
   from: Size,
@@ -59,15 +52,11 @@ pub fn long_damage_is_never_a_reading(
 ) -> ProofOnly<Bool> {
   claim result
 
-  code = Code.new(
-    frame_bits, burst_bits, polynomials, order, reject_dead_wire, detect_bits,
-  ) catch _ {
-    return proof_only(true)
-  }
-
+  code = new_code(frame_bits, setup) catch _ { return proof_only(true) }
   var sent = copy message
   code.seal(edit sent) catch _ { return proof_only(true) }
 
+  spec Setup { burst_bits, order, detect_bits, .. } = setup
   spec is_long = burst_bits < to - from <= max(detect_bits else burst_bits, code.detect_bits())
     and to <= frame_bits
     and wire.damage_spans(sent, arrived, from, to, order)
@@ -87,25 +76,15 @@ pub fn long_damage_is_never_a_reading(
 // came, and counted. No frame is called one unless its bits are alike apart from one short run.
 pub fn dead_wire_is_never_a_reading(
   frame_bits: Int,
-  burst_bits: Int,
-  polynomials: Polynomials?,
-  order: BitOrder,
-  detect_bits: Int?,
+  setup: Setup,
   arrived: [u8],
 ) -> ProofOnly<Bool> {
   claim result
 
-  code = Code.new(
-    frame_bits,
-    burst_bits,
-    polynomials,
-    order,
-    reject_dead_wire: true,
-    detect_bits: detect_bits,
-  ) catch _ {
-    return proof_only(true)
-  }
+  if not setup.reject_dead_wire { return proof_only(true) }
+  code = new_code(frame_bits, setup) catch _ { return proof_only(true) }
 
+  spec Setup { burst_bits, order, .. } = setup
   spec is_dead = arrived.size == (frame_bits + 7) / 8
     and (wire.is_all(arrived, 0, frame_bits, order) or wire.is_all(arrived, 1, frame_bits, order))
   spec looks_dead = arrived.size == (frame_bits + 7) / 8
@@ -130,10 +109,7 @@ pub fn dead_wire_is_never_a_reading(
 // unless it's mended into a sealed frame, as `short_damage_is_undone` needs of some such frames.
 pub fn noisy_dead_wire_is_never_unmendable(
   frame_bits: Int,
-  burst_bits: Int,
-  polynomials: Polynomials?,
-  order: BitOrder,
-  detect_bits: Int?,
+  setup: Setup,
   dead: [u8],
   arrived: [u8],
   from: Size,
@@ -141,17 +117,10 @@ pub fn noisy_dead_wire_is_never_unmendable(
 ) -> ProofOnly<Bool> {
   claim result
 
-  code = Code.new(
-    frame_bits,
-    burst_bits,
-    polynomials,
-    order,
-    reject_dead_wire: true,
-    detect_bits: detect_bits,
-  ) catch _ {
-    return proof_only(true)
-  }
+  if not setup.reject_dead_wire { return proof_only(true) }
+  code = new_code(frame_bits, setup) catch _ { return proof_only(true) }
 
+  spec Setup { burst_bits, order, .. } = setup
   spec is_noisy = dead.size == (frame_bits + 7) / 8
     and (wire.is_all(dead, 0, frame_bits, order) or wire.is_all(dead, 1, frame_bits, order))
     and from <= to <= min(from + burst_bits, frame_bits)
@@ -180,27 +149,18 @@ pub fn noisy_dead_wire_is_never_unmendable(
 // it doesn't.
 pub fn inverted_frames_do_as_the_code_says(
   frame_bits: Int,
-  burst_bits: Int,
-  polynomials: Polynomials?,
-  order: BitOrder,
-  reject_dead_wire: Bool,
-  detect_bits: Int?,
+  setup: Setup,
   message: [u8],
   arrived: [u8],
 ) -> ProofOnly<Bool> {
   claim result
 
-  code = Code.new(
-    frame_bits, burst_bits, polynomials, order, reject_dead_wire, detect_bits,
-  ) catch _ {
-    return proof_only(true)
-  }
-
+  code = new_code(frame_bits, setup) catch _ { return proof_only(true) }
   var sent = copy message
   code.seal(edit sent) catch _ { return proof_only(true) }
 
   spec is_inverted = arrived.size == sent.size and every at in 0..frame_bits {
-    wire.bit_at(arrived, at, order) != wire.bit_at(sent, at, order)
+    wire.bit_at(arrived, at, setup.order) != wire.bit_at(sent, at, setup.order)
   }
 
   says_so = code.rejects_inverted()
@@ -213,32 +173,23 @@ pub fn inverted_frames_do_as_the_code_says(
 // never gets through, whichever bit fills the gap.
 pub fn slipped_frames_are_rejected_if_the_code_says_so(
   frame_bits: Int,
-  burst_bits: Int,
-  polynomials: Polynomials?,
-  order: BitOrder,
-  reject_dead_wire: Bool,
-  detect_bits: Int?,
+  setup: Setup,
   message: [u8],
   arrived: [u8],
 ) -> ProofOnly<Bool> {
   claim result
 
-  code = Code.new(
-    frame_bits, burst_bits, polynomials, order, reject_dead_wire, detect_bits,
-  ) catch _ {
-    return proof_only(true)
-  }
-
+  code = new_code(frame_bits, setup) catch _ { return proof_only(true) }
   var sent = copy message
   code.seal(edit sent) catch _ { return proof_only(true) }
   if arrived.size != sent.size or not code.rejects_bit_slip() { return proof_only(true) }
 
   spec is_late = every at in 0..frame_bits - 1 {
-    wire.bit_at(arrived, at, order) == wire.bit_at(sent, at + 1, order)
+    wire.bit_at(arrived, at, setup.order) == wire.bit_at(sent, at + 1, setup.order)
   }
 
   spec is_early = every at in 0..frame_bits - 1 {
-    wire.bit_at(arrived, at + 1, order) == wire.bit_at(sent, at, order)
+    wire.bit_at(arrived, at + 1, setup.order) == wire.bit_at(sent, at, setup.order)
   }
 
   prove if is_late or is_early { code.is_slipped(sent, arrived) }
@@ -288,34 +239,22 @@ pub fn locate_and_mend_agree(code: Code, arrived: [u8], edit tally: Tally) -> Bo
 // designed for.
 pub fn ends_that_disagree_accept_nothing(
   frame_bits: Int,
-  sender_burst_bits: Int,
+  setup: Setup,
   receiver_burst_bits: Int,
-  sender_detect_bits: Int?,
   receiver_detect_bits: Int?,
-  polynomials: Polynomials?,
-  order: BitOrder,
-  sender_rejects: Bool,
   message: [u8],
 ) -> Bool {
   claim result
 
-  sender = Code.new(
-    frame_bits, sender_burst_bits, polynomials, order, sender_rejects, sender_detect_bits,
-  ) catch _ {
-    return true
+  receiver_setup = Setup {
+    ..setup,
+    burst_bits: receiver_burst_bits,
+    detect_bits: receiver_detect_bits,
+    reject_dead_wire: not setup.reject_dead_wire,
   }
 
-  receiver = Code.new(
-    frame_bits,
-    receiver_burst_bits,
-    polynomials,
-    order,
-    not sender_rejects,
-    receiver_detect_bits,
-  ) catch _ {
-    return true
-  }
-
+  sender = new_code(frame_bits, setup) catch _ { return true }
+  receiver = new_code(frame_bits, receiver_setup) catch _ { return true }
   if sender.polynomials() != receiver.polynomials() { return true }
 
   var frame = copy message, tally = Tally.new()
@@ -330,34 +269,22 @@ pub fn ends_that_disagree_accept_nothing(
 // `mend` claims of a sealed frame holds for one that the other end sealed.
 pub fn ends_can_mend_different_lengths(
   frame_bits: Int,
-  sender_burst_bits: Int,
+  setup: Setup,
   receiver_burst_bits: Int,
-  sender_detect_bits: Int?,
   receiver_detect_bits: Int?,
-  polynomials: Polynomials?,
-  order: BitOrder,
-  reject_dead_wire: Bool,
   frame: [u8],
 ) -> ProofOnly<Bool> {
   claim result
 
-  sender = Code.new(
-    frame_bits, sender_burst_bits, polynomials, order, reject_dead_wire, sender_detect_bits,
-  ) catch _ {
-    return proof_only(true)
+  sender = new_code(frame_bits, setup) catch _ { return proof_only(true) }
+  receiver_setup = Setup {
+    ..setup,
+    burst_bits: receiver_burst_bits,
+    detect_bits: receiver_detect_bits,
+    polynomials: sender.polynomials(),
   }
 
-  receiver = Code.new(
-    frame_bits,
-    receiver_burst_bits,
-    sender.polynomials(),
-    order,
-    reject_dead_wire,
-    receiver_detect_bits,
-  ) catch _ {
-    return proof_only(true)
-  }
-
+  receiver = new_code(frame_bits, receiver_setup) catch _ { return proof_only(true) }
   proof_only(sender.is_sealed(frame) == receiver.is_sealed(frame))
 }
 
@@ -366,26 +293,17 @@ pub fn ends_can_mend_different_lengths(
 pub fn no_frame_beats_the_sized_one(
   data_bytes: Int,
   frame_bits: Int,
-  burst_bits: Int,
-  polynomials: Polynomials?,
-  order: BitOrder,
-  reject_dead_wire: Bool,
-  detect_bits: Int?,
+  setup: Setup,
 ) -> ProofOnly<Bool> {
   claim result
 
-  tried = Code.new(
-    frame_bits, burst_bits, polynomials, order, reject_dead_wire, detect_bits,
-  ) catch _ {
-    return proof_only(true)
-  }
-
+  tried = new_code(frame_bits, setup) catch _ { return proof_only(true) }
   if frame_bits % 8 != 0 or not 1 <= data_bytes <= tried.data_bytes() { return proof_only(true) }
-  prove Setup { burst_bits, polynomials, order, reject_dead_wire, detect_bits }.room(frame_bits / 8)
-    == tried.data_bytes()
+  prove setup.room(frame_bits / 8) == tried.data_bytes()
 
   sized = Code.for_data(
-    data_bytes, burst_bits, polynomials, order, reject_dead_wire, detect_bits,
+    data_bytes, setup.burst_bits, setup.polynomials, setup.order, setup.reject_dead_wire,
+    setup.detect_bits,
   ) catch _ {
     return proof_only(false)
   }
