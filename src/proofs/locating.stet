@@ -3,29 +3,11 @@
 
 part of firecode
 
-// The power of x that a burst's last bit stands at.
-spec fn Code.power_of(self, burst: Burst) -> Int { @frame_bits() - burst.start - burst.length }
-
-// That power is a number of whole turns of the ring, and an offset.
+// A burst's power of x is a number of whole turns of the ring, and an offset.
 spec fn Code.turns_to(self, burst: Burst) -> Int { @power_of(burst) / @ring.bits }
 
 spec fn Code.as_trapped(self, burst: Burst) -> Trapped {
   Trapped { pattern: burst.pattern, offset: max(0, @power_of(burst)) % @ring.bits }
-}
-
-// Whether a burst is one that the code covers, and would leave this frame's remainders.
-spec fn Code.explains(self, burst: Burst, frame: [u8]) -> Bool {
-  frame.size == @frame_bytes() and @causes(burst, @damage_to(frame))
-}
-
-spec fn Code.causes(self, burst: Burst, damage: Damage) -> Bool {
-  opaque
-
-  claim if result { @covers(burst) }
-
-  @covers(burst)
-    and damage.ring == shifted(burst.pattern, @power_of(burst), @ring.modulus())
-    and damage.field == shifted(burst.pattern, @power_of(burst), @field.modulus)
 }
 
 proof fn pattern_is_a_remainder(code: Code, pattern: u32) {
