@@ -4,13 +4,15 @@
 // first, a sealed frame is a multiple of both x^c + 1 (the ring) and an irreducible polynomial (the
 // field). So the two remainders of a damaged frame depend only on the damage. To reject dead
 // wires, it leaves a fixed pair of remainders instead (the mark), which the receiver takes off.
+//
+// This file has the public calls, and src/terms.stet says what their claims mean.
 
 pub module
 
 must only panic explicitly
 must terminate
 
-part src/terms
+part src/scan, src/search, src/wiring_faults, src/terms
 part src/proofs/scanning, src/proofs/sealing, src/proofs/locating, src/proofs/mending
 part src/proofs/marking, src/proofs/detecting, src/proofs/wiring
 
@@ -462,145 +464,4 @@ pub fn Code.locate(self, frame: [u8]) -> Burst? fails FrameError {
 
   if left.ring == @mark.ring and left.residue == @mark_residue { return none }
   @burst_behind(found, proof_only(@damage_to(frame))) catch e { fail @dead_wire_or(e, frame) }
-}
-
-// What one kind of slip does to any sealed frame. In the ring, x^n is a single bit.
-fn Code.damage_from(self, kind: Slip) -> Damage {
-  claim @can_hold(result)
-
-  proof ring_has_an_inverse(@design)
-  (ring, field) = ((u64(1) << @ring.bits) | 1, @field.modulus)
-  Damage {
-    ring: kind.damage(@mark.ring, u64(1) << (@frame_bits() % @ring.bits), ring),
-    field: kind.damage(@mark.field, gf2.power_of_x(@frame_bits(), field), field),
-  }
-}
-
-// Whether a frame with this damage is rejected.
-fn Code.rejects(self, damage: Damage) -> Bool {
-  proved require @can_hold(damage)
-  claim result == @has_no_cause(damage)
-
-  proof algebra.already_reduced(damage.field, @field.modulus)
-  if damage.ring == 0 and damage.field == 0 { return false }
-  found = Remainders { ring: damage.ring, residue: @field.residue(damage.field) }
-  _ = @burst_behind(found, proof_only(damage)) catch _ { return true }
-  false
-}
-
-// Finds the burst that does this damage, from the remainders that it leaves.
-inline fn Code.burst_behind(self, found: Remainders, damage: ProofOnly<Damage>) -> Burst
-    fails FrameError {
-  proved require @can_hold(damage), found.ring == damage.ring
-  proved require found.residue == residue_of(damage.field, @field.modulus)
-  claim if fails { (fails :not_a_burst) or (fails :outside_frame) }
-  claim if succeeds { @causes(result, damage) }
-  claim every burst: Burst {
-    if @causes(burst, damage) { succeeds and result == burst }
-  }
-
-  prove every burst: Burst {
-    if @causes(burst, damage) {
-      found.ring != 0
-        and found.residue != 0
-        and @ring.explains(@as_trapped(burst), found.ring, @design.burst_bits)
-    }
-  } by {
-    burst_shows_in_both(self, burst, damage)
-  }
-
-  // A burst that's short enough can't be a multiple of either polynomial. The mark makes all zeros
-  // and all ones look like one that is.
-  if found.ring == 0 or found.residue == 0 { fail :not_a_burst }
-
-  trapped = @ring.trap(found.ring, @design.burst_bits) else fail :not_a_burst
-  Trapped { pattern, offset } = trapped
-  length = u64(pattern).bit_width()
-
-  // The damage is pattern * x^(offset + c * turns), and the ring can't tell how many turns that is.
-  // Dividing the known part out of the field's remainder leaves x^(c * turns).
-  proof field_sees_every_pattern(self, pattern, offset)
-  power = @field.divide(found.residue, @field.shifted_residue(pattern, offset))
-
-  // Each turn moves the burst c bits toward the frame's first bit, which it mustn't pass.
-  latest_start = @frame_bits() - offset - length
-  least_turns = @turns.find(power, latest_start / @ring.bits)
-  prove every burst: Burst {
-    if @causes(burst, damage) {
-      least_turns is some(turns)
-        and burst.pattern == pattern
-        and burst.start == latest_start - turns * @ring.bits
-    }
-  } by {
-    tried = least_turns else (latest_start / @ring.bits + 1)
-    search_finds_burst(self, burst, damage, trapped, power, tried)
-  }
-
-  turns = least_turns else fail :outside_frame
-
-  // So a burst is kept inside the frame by the rejection above, and never by a panic below.
-  prove turns * @ring.bits <= latest_start
-  located = Burst { start: latest_start - turns * @ring.bits, length, pattern }
-  proof found_burst_is_the_cause(self, located, damage, trapped, turns)
-  located
-}
-
-// The error for a frame that can't be mended. It's only asked then, since a dead wire with a burst
-// can have the very bits of a sealed frame with another, and that has to be mended.
-fn Code.dead_wire_or(self, otherwise: FrameError, frame: [u8]) -> FrameError {
-  require frame.size == @frame_bytes()
-
-  is_dead = @design.reject_dead_wire and wire.is_dead(frame, @frame_bits(), @burst_bits(), @order)
-  if is_dead { :dead_wire } else { otherwise }
-}
-
-// Runs the frame through both registers in one pass, a word at a time.
-simd fn Code.remainders(self, frame: [u8]) -> Remainders {
-  require frame.size == @frame_bytes()
-  claim result.ring == @remainder_by(frame, @ring.modulus())
-  claim result.residue == residue_of(@remainder_by(frame, @field.modulus), @field.modulus)
-
-  // The field runs one word behind, so that a partial word at the end can join the one before it.
-  var ring = u64(0), word = u64(0), residue = u32(0)
-  words = @frame_bits() / 64
-  for index in 0..words {
-    spec field_so_far = wire.register_after(frame, 64 * index, @order, @field.modulus)
-
-    invariant reduced(word ^ u64(residue), @field.modulus) == field_so_far
-    invariant reduced(ring, @ring.modulus())
-      == wire.register_after(frame, 64 * index, @order, @ring.modulus())
-
-    residue = @field.residue(word, residue)
-    word = wire.word_at(frame, 8 * index, @order)
-    ring = @ring.shift_in(ring, word)
-    proof {
-      wire.word_goes_in(word, frame, 64 * index, 64, @order, @ring.modulus())
-      wire.word_goes_in(word, frame, 64 * index, 64, @order, @field.modulus)
-      residue_joins_word(word, field_so_far, @field.modulus)
-    }
-  }
-
-  odd_bits = @frame_bits() % 64
-  if odd_bits > 0 {
-    tail = wire.first_bits(frame, 8 * words, odd_bits, @order)
-    proof {
-      wire.word_goes_in(tail, frame, 64 * words, odd_bits, @order, @ring.modulus())
-      wire.word_goes_in(tail, frame, 64 * words, odd_bits, @order, @field.modulus)
-      tail_joins_word(ring, tail, odd_bits, @ring.modulus())
-      tail_joins_word(word ^ u64(residue), tail, odd_bits, @field.modulus)
-    }
-
-    ring = @ring.shift_in(ring >> (64 - odd_bits), (ring <<% odd_bits) | tail)
-    field = word ^ u64(residue)
-    residue = @field.residue(field >> (64 - odd_bits))
-    word = (field <<% odd_bits) | tail
-  }
-
-  // Whether or not there was a partial word, the whole frame has now gone in.
-  prove reduced(word ^ u64(residue), @field.modulus) == @remainder_by(frame, @field.modulus)
-  Remainders { ring: @ring.remainder(ring), residue: @field.residue(word, residue) }
-}
-
-fn Code.without_mark(self, left: Remainders) -> Remainders {
-  Remainders { ring: left.ring ^ @mark.ring, residue: left.residue ^ @mark_residue }
 }

@@ -1,0 +1,54 @@
+// Reads a frame, to find its two remainders.
+
+part of firecode
+
+// Runs the frame through both registers in one pass, a word at a time.
+simd fn Code.remainders(self, frame: [u8]) -> Remainders {
+  require frame.size == @frame_bytes()
+  claim result.ring == @remainder_by(frame, @ring.modulus())
+  claim result.residue == residue_of(@remainder_by(frame, @field.modulus), @field.modulus)
+
+  // The field runs one word behind, so that a partial word at the end can join the one before it.
+  var ring = u64(0), word = u64(0), residue = u32(0)
+  words = @frame_bits() / 64
+  for index in 0..words {
+    spec field_so_far = wire.register_after(frame, 64 * index, @order, @field.modulus)
+
+    invariant reduced(word ^ u64(residue), @field.modulus) == field_so_far
+    invariant reduced(ring, @ring.modulus())
+      == wire.register_after(frame, 64 * index, @order, @ring.modulus())
+
+    residue = @field.residue(word, residue)
+    word = wire.word_at(frame, 8 * index, @order)
+    ring = @ring.shift_in(ring, word)
+    proof {
+      wire.word_goes_in(word, frame, 64 * index, 64, @order, @ring.modulus())
+      wire.word_goes_in(word, frame, 64 * index, 64, @order, @field.modulus)
+      residue_joins_word(word, field_so_far, @field.modulus)
+    }
+  }
+
+  odd_bits = @frame_bits() % 64
+  if odd_bits > 0 {
+    tail = wire.first_bits(frame, 8 * words, odd_bits, @order)
+    proof {
+      wire.word_goes_in(tail, frame, 64 * words, odd_bits, @order, @ring.modulus())
+      wire.word_goes_in(tail, frame, 64 * words, odd_bits, @order, @field.modulus)
+      tail_joins_word(ring, tail, odd_bits, @ring.modulus())
+      tail_joins_word(word ^ u64(residue), tail, odd_bits, @field.modulus)
+    }
+
+    ring = @ring.shift_in(ring >> (64 - odd_bits), (ring <<% odd_bits) | tail)
+    field = word ^ u64(residue)
+    residue = @field.residue(field >> (64 - odd_bits))
+    word = (field <<% odd_bits) | tail
+  }
+
+  // Whether or not there was a partial word, the whole frame has now gone in.
+  prove reduced(word ^ u64(residue), @field.modulus) == @remainder_by(frame, @field.modulus)
+  Remainders { ring: @ring.remainder(ring), residue: @field.residue(word, residue) }
+}
+
+fn Code.without_mark(self, left: Remainders) -> Remainders {
+  Remainders { ring: left.ring ^ @mark.ring, residue: left.residue ^ @mark_residue }
+}
