@@ -159,7 +159,7 @@ pub fn Code.new(
     order,
     ring,
     field,
-    ring_divider: field.divider(field.residue((u64(1) << checked.ring_bits) | 1)),
+    ring_divider: field.divider(field.residue(ring.polynomial())),
     turns: Logarithms.new(field, checked.ring_bits),
     mark,
     mark_residue: field.residue(mark.field),

@@ -20,6 +20,13 @@ pub fn Ring.new(bits: RingBits) -> Ring {
   Ring { bits, span: bits << (6 - u64(bits).bit_width()) }
 }
 
+// Returns x^c + 1 itself.
+pub fn Ring.polynomial(self) -> u64 {
+  claim result == @modulus() by bits
+
+  (u64(1) << @bits) | 1
+}
+
 // Returns a word with the same remainder as register * x^64 + word.
 pub fn Ring.shift_in(self, register: u64, word: u64) -> u64 {
   claim reduced(result, @modulus())

@@ -6,8 +6,7 @@ part of firecode
 fn Code.damage_from(self, kind: Slip) -> Damage {
   claim @can_hold(result)
 
-  proof ring_has_an_inverse(@design)
-  (ring, field) = ((u64(1) << @ring.bits) | 1, @field.modulus)
+  (ring, field) = (@ring.polynomial(), @field.modulus)
   Damage {
     ring: kind.damage(@mark.ring, u64(1) << (@frame_bits() % @ring.bits), ring),
     field: kind.damage(@mark.field, gf2.power_of_x(@frame_bits(), field), field),

@@ -5,7 +5,6 @@ part of firecode
 proof fn ring_has_an_inverse(checked: Design) {
   spec polynomial = algebra.ring_of(checked.ring_bits)
 
-  claim polynomial == (u64(1) << checked.ring_bits) | 1 by bits
   claim residue_of(reduced(polynomial, checked.field), checked.field) != 0
 
   design.field_has_not_repeated(checked, 1)

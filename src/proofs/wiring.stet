@@ -38,7 +38,6 @@ proof fn slip_decides_the_answer(code: Code, kind: Slip, sent: [u8], arrived: [u
   claim code.is_unexplained(arrived) == code.rejects(code.damage_from(kind))
 
   whole_frame_in_ring(code)
-  ring_has_an_inverse(code.design)
   slip.slip_adds_its_damage(kind, sent, arrived, code.frame_bits(), code.order, code.ring.modulus())
   slip.slip_adds_its_damage(kind, sent, arrived, code.frame_bits(), code.order, code.field.modulus)
   prove code.damage_to(arrived) == code.damage_from(kind)
