@@ -21,7 +21,8 @@ import ./src/design { Design }
 import ./src/field { Field, Multiplier, residue_of }
 import ./src/gf2
 import ./src/logarithm { Logarithms }
-import ./src/mark as marks { Mark }
+import ./src/mark as marks
+import ./src/remainders { Remainders, Syndrome }
 import ./src/ring {
   Ring, Trapped, only_one_burst_explains, ring_tells_bursts_apart, turns_change_nothing,
 }
@@ -65,8 +66,7 @@ pub type Code {
   field: Field,
   ring_divider: Multiplier,  // Divides a residue by that of x^c + 1.
   turns: Logarithms,         // To the base x^c, which is one whole turn of the ring.
-  mark: Mark,
-  mark_residue: u32,
+  mark: Remainders,          // What a sealed frame leaves.
 }
   claim @ring.bits == @design.ring_bits, @field.modulus == @design.field
   claim @turns.base_exponent == @ring.bits, @turns.modulus == @field.modulus
@@ -77,17 +77,11 @@ pub type Code {
     @field.modulus,
   ) == 1
   claim is_reduced(@mark.ring, @ring.modulus()), is_reduced(@mark.field, @field.modulus)
-  claim @mark_residue == residue_of(@mark.field, @field.modulus)
   claim if @design.reject_dead_wire {
-    @mark.shows_dead_wire(@design.frame_bits, @ring.modulus(), @field.modulus)
+    marks.shows_dead_wire(@mark, @design.frame_bits, @ring.modulus(), @field.modulus)
   } else {
     @mark.ring == 0 and @mark.field == 0
   }
-
-type Remainders { ring: u64, residue: u32 }
-
-// What a fault adds to a sealed frame's two remainders.
-type Damage { ring: u64, field: u64 }
 
 // Builds a code for frames of `frame_bits`, including the check bits, that mends any one burst of
 // up to `burst_bits`. Leave out `polynomials` unless you have to match another device.
@@ -153,7 +147,6 @@ pub fn Code.new(
   }
 
   proof ring_has_an_inverse(checked)
-  proof algebra.already_reduced(mark.field, field.modulus)
   Code {
     design: checked,
     order,
@@ -162,7 +155,6 @@ pub fn Code.new(
     ring_divider: field.divider(field.residue(ring.polynomial())),
     turns: Logarithms.new(field, checked.ring_bits),
     mark,
-    mark_residue: field.residue(mark.field),
   }
 }
 
@@ -234,7 +226,7 @@ pub fn Code.rejects_inverted(self) -> Bool {
   claim terminates
 
   // Whatever the data, that adds a frame of ones.
-  damage = Damage {
+  damage = Remainders {
     ring: @ring.remainder_of_ones(@frame_bits()),
     field: @field.remainder_of_ones(@frame_bits()),
   }
@@ -312,41 +304,33 @@ pub fn Code.seal(self, edit frame: [u8]) fails FrameError {
   claim terminates
 
   if frame.size != @frame_bytes() { fail :wrong_size }
-
-  // A plain code's mark is zero, and taking it off would slow a short frame by 5%.
-  left = @remainders(frame)
-  found = if @design.reject_dead_wire { @without_mark(left) } else { left }
-  proof mark_comes_off(self, frame)
-
-  // Either way, these are the remainders that the check bits have to clear.
-  prove found.ring == @ring_damage(frame)
-    and found.residue == residue_of(@field_damage(frame), @field.modulus)
+  syndrome = @scan(frame)
 
   // Adding the ring's remainder clears it. Adding a multiple of x^c + 1 then keeps it clear, and
   // one such multiple clears the field's too. Both fit in the check bits.
-  added = @field.residue(found.ring)
-  multiple = u64(@ring_divider.times(found.residue ^ added))
+  added = @field.residue(syndrome.ring)
+  multiple = u64(@ring_divider.times(syndrome.residue ^ added))
   proof {
-    prove added == residue_of(reduced(found.ring, @field.modulus), @field.modulus)
+    prove added == residue_of(reduced(syndrome.ring, @field.modulus), @field.modulus)
     remainder = @field_damage(frame)
-    multiple_clears_the_field(self, found.ring, remainder, found.residue ^ added, multiple)
-    multiple_clears_the_ring(self, found.ring, multiple)
+    multiple_clears_the_field(self, syndrome.ring, remainder, syndrome.residue ^ added, multiple)
+    multiple_clears_the_ring(self, syndrome.ring, multiple)
   }
 
   last = @frame_bits() - 1
-  wire.flip(edit frame, found.ring ^ multiple, last, @order)
+  wire.flip(edit frame, syndrome.ring ^ multiple, last, @order)
   spec halfway = frame
   wire.flip(edit frame, multiple, last - @ring.bits, @order)
   proof {
-    flip_adds_to_remainders(self, old frame, halfway, found.ring ^ multiple, 0)
+    flip_adds_to_remainders(self, old frame, halfway, syndrome.ring ^ multiple, 0)
     flip_adds_to_remainders(self, halfway, frame, multiple, @ring.bits)
     prove @ring_damage(frame) == 0
     prove @field_damage(frame) == 0
-    flip_stays_in_check_bits(self, old frame, old frame, halfway, found.ring ^ multiple, 0)
+    flip_stays_in_check_bits(self, old frame, old frame, halfway, syndrome.ring ^ multiple, 0)
     flip_stays_in_check_bits(self, old frame, halfway, frame, multiple, @ring.bits)
     data_bytes_are_kept(self, old frame, frame)
     if @is_sealed(old frame) {
-      prove found.ring == 0 and multiple == 0
+      prove syndrome.ring == 0 and multiple == 0
       wire.flipping_nothing_changes_nothing(old frame, halfway, last, @order)
       wire.flipping_nothing_changes_nothing(halfway, frame, last - @ring.bits, @order)
     }
@@ -449,19 +433,16 @@ pub fn Code.locate(self, frame: [u8]) -> Burst? fails FrameError {
   claim terminates
 
   if frame.size != @frame_bytes() { fail :wrong_size }
-  left = @remainders(frame)
-  found = @without_mark(left)
-  proof mark_comes_off(self, frame)
-  prove found.ring == @ring_damage(frame)
-  prove found.residue == residue_of(@field_damage(frame), @field.modulus)
+  syndrome = @scan(frame)
+  proof algebra.shift_cancels(@field_damage(frame), 0, 64, @field.modulus)
   proof if @has_long_burst(frame) { long_burst_is_unexplained(self, frame) }
   proof if @is_quiet_dead_wire(frame) { dead_wire_shows_in_one(self, frame) }
   prove every burst: Burst {
-    if @explains(burst, frame) { found.ring != 0 }
+    if @explains(burst, frame) { syndrome.ring != 0 }
   } by {
     burst_shows_in_both(self, burst, @damage_to(frame))
   }
 
-  if left.ring == @mark.ring and left.residue == @mark_residue { return none }
-  @burst_behind(found, proof_only(@damage_to(frame))) catch e { fail @dead_wire_or(e, frame) }
+  if syndrome.ring == 0 and syndrome.residue == 0 { return none }
+  @burst_behind(syndrome, proof_only(@damage_to(frame))) catch e { fail @dead_wire_or(e, frame) }
 }

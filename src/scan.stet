@@ -1,12 +1,11 @@
-// Reads a frame, to find its two remainders.
+// Reads a frame, to find how its two remainders differ from those of a sealed one.
 
 part of firecode
 
-// Runs the frame through both registers in one pass, a word at a time.
-simd fn Code.remainders(self, frame: [u8]) -> Remainders {
+// Runs the frame through both registers in one pass, a word at a time, and takes the mark off.
+simd fn Code.scan(self, frame: [u8]) -> Syndrome {
   require frame.size == @frame_bytes()
-  claim result.ring == @remainder_by(frame, @ring.modulus())
-  claim result.residue == residue_of(@remainder_by(frame, @field.modulus), @field.modulus)
+  claim result.stands_for(@damage_to(frame), @field.modulus)
 
   // The field runs one word behind, so that a partial word at the end can join the one before it.
   var ring = u64(0), word = u64(0), residue = u32(0)
@@ -46,9 +45,9 @@ simd fn Code.remainders(self, frame: [u8]) -> Remainders {
 
   // Whether or not there was a partial word, the whole frame has now gone in.
   prove reduced(word ^ u64(residue), @field.modulus) == @remainder_by(frame, @field.modulus)
-  Remainders { ring: @ring.remainder(ring), residue: @field.residue(word, residue) }
-}
-
-fn Code.without_mark(self, left: Remainders) -> Remainders {
-  Remainders { ring: left.ring ^ @mark.ring, residue: left.residue ^ @mark_residue }
+  proof mark_comes_off(self, frame, word, residue)
+  Syndrome {
+    ring: @ring.remainder(ring) ^ @mark.ring,
+    residue: @field.residue(word ^ @mark.field, residue),
+  }
 }

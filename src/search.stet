@@ -2,11 +2,10 @@
 
 part of firecode
 
-// Finds the burst that does this damage, from the remainders that it leaves.
-inline fn Code.burst_behind(self, found: Remainders, damage: ProofOnly<Damage>) -> Burst
+// Finds the burst that does this damage, from its syndrome.
+inline fn Code.burst_behind(self, syndrome: Syndrome, damage: ProofOnly<Remainders>) -> Burst
     fails FrameError {
-  proved require @can_hold(damage), found.ring == damage.ring
-  proved require found.residue == residue_of(damage.field, @field.modulus)
+  proved require @can_hold(damage), syndrome.stands_for(damage, @field.modulus)
   claim if fails { (fails :not_a_burst) or (fails :outside_frame) }
   claim if succeeds { @causes(result, damage) }
   claim every burst: Burst {
@@ -15,9 +14,9 @@ inline fn Code.burst_behind(self, found: Remainders, damage: ProofOnly<Damage>) 
 
   prove every burst: Burst {
     if @causes(burst, damage) {
-      found.ring != 0
-        and found.residue != 0
-        and @ring.explains(@as_trapped(burst), found.ring, @design.burst_bits)
+      syndrome.ring != 0
+        and syndrome.residue != 0
+        and @ring.explains(@as_trapped(burst), syndrome.ring, @design.burst_bits)
     }
   } by {
     burst_shows_in_both(self, burst, damage)
@@ -25,16 +24,16 @@ inline fn Code.burst_behind(self, found: Remainders, damage: ProofOnly<Damage>) 
 
   // A burst that's short enough can't be a multiple of either polynomial. The mark makes all zeros
   // and all ones look like one that is.
-  if found.ring == 0 or found.residue == 0 { fail :not_a_burst }
+  if syndrome.ring == 0 or syndrome.residue == 0 { fail :not_a_burst }
 
-  trapped = @ring.trap(found.ring, @design.burst_bits) else fail :not_a_burst
+  trapped = @ring.trap(syndrome.ring, @design.burst_bits) else fail :not_a_burst
   Trapped { pattern, offset } = trapped
   length = u64(pattern).bit_width()
 
   // The damage is pattern * x^(offset + c * turns), and the ring can't tell how many turns that is.
   // Dividing the known part out of the field's remainder leaves x^(c * turns).
   proof field_sees_every_pattern(self, pattern, offset)
-  power = @field.divide(found.residue, @field.shifted_residue(pattern, offset))
+  power = @field.divide(syndrome.residue, @field.shifted_residue(pattern, offset))
 
   // Each turn moves the burst c bits toward the frame's first bit, which it mustn't pass.
   latest_start = @frame_bits() - offset - length

@@ -64,17 +64,17 @@ spec fn Code.field_damage(self, frame: [u8]) -> u64 {
   @remainder_by(frame, @field.modulus) ^ u64(@mark.field)
 }
 
-spec fn Code.damage_to(self, frame: [u8]) -> Damage {
-  Damage { ring: @ring_damage(frame), field: @field_damage(frame) }
+spec fn Code.damage_to(self, frame: [u8]) -> Remainders {
+  Remainders { ring: @ring_damage(frame), field: @field_damage(frame) }
 }
 
 // Whether each of the pair is a remainder by its polynomial.
-spec fn Code.can_hold(self, damage: Damage) -> Bool {
+spec fn Code.can_hold(self, damage: Remainders) -> Bool {
   is_reduced(damage.ring, @ring.modulus()) and is_reduced(damage.field, @field.modulus)
 }
 
 // Whether a burst is one that the code covers, and would do this damage.
-spec fn Code.causes(self, burst: Burst, damage: Damage) -> Bool {
+spec fn Code.causes(self, burst: Burst, damage: Remainders) -> Bool {
   opaque
 
   claim if result { @covers(burst) }
@@ -85,7 +85,7 @@ spec fn Code.causes(self, burst: Burst, damage: Damage) -> Bool {
 }
 
 // Whether this is some damage, and no burst that the code covers would do it.
-spec fn Code.has_no_cause(self, damage: Damage) -> Bool {
+spec fn Code.has_no_cause(self, damage: Remainders) -> Bool {
   (damage.ring != 0 or damage.field != 0) and every burst: Burst { not @causes(burst, damage) }
 }
 

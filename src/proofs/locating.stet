@@ -43,7 +43,7 @@ proof fn ring_ignores_turns(code: Code, trapped: Trapped, turns: Int) {
   algebra.shifts_add(trapped.pattern, turns * code.ring.bits, trapped.offset, m)
 }
 
-proof fn burst_shows_in_both(code: Code, burst: Burst, damage: Damage) {
+proof fn burst_shows_in_both(code: Code, burst: Burst, damage: Remainders) {
   require code.causes(burst, damage)
   claim damage.ring != 0
   claim residue_of(damage.field, code.field.modulus) != 0
@@ -57,7 +57,7 @@ proof fn burst_shows_in_both(code: Code, burst: Burst, damage: Damage) {
 
 // Whether this is what the ring trapped, and `power` is what's left of the field's remainder after
 // dividing by it.
-spec fn Code.splits_into(self, damage: Damage, trapped: Trapped, power: u64) -> Bool {
+spec fn Code.splits_into(self, damage: Remainders, trapped: Trapped, power: u64) -> Bool {
   m = @field.modulus
   known = residue_of(shifted(trapped.pattern, trapped.offset, m), m)
   @can_hold(damage)
@@ -66,7 +66,13 @@ spec fn Code.splits_into(self, damage: Damage, trapped: Trapped, power: u64) -> 
     and times(known, power, m) == residue_of(residue_of(damage.field, m), m)
 }
 
-proof fn power_gives_turns(code: Code, damage: Damage, trapped: Trapped, power: u64, turns: Int) {
+proof fn power_gives_turns(
+  code: Code,
+  damage: Remainders,
+  trapped: Trapped,
+  power: u64,
+  turns: Int,
+) {
   spec m = code.field.modulus
   spec whole = turns * code.ring.bits + trapped.offset
   spec left = shifted(trapped.pattern, whole, m)
@@ -104,7 +110,7 @@ proof fn residues_multiply(a: u64, j: Int, k: Int, m: u64) {
 proof fn search_finds_burst(
   code: Code,
   burst: Burst,
-  damage: Damage,
+  damage: Remainders,
   trapped: Trapped,
   power: u64,
   tried: Int,
@@ -156,7 +162,7 @@ proof fn powers_differ(code: Code, few: Int, many: Int) {
 proof fn found_burst_is_the_cause(
   code: Code,
   burst: Burst,
-  damage: Damage,
+  damage: Remainders,
   trapped: Trapped,
   turns: Size,
 ) {

@@ -2,17 +2,16 @@
 
 part of firecode
 
-proof fn mark_comes_off(code: Code, frame: [u8]) {
+proof fn mark_comes_off(code: Code, frame: [u8], word: u64, residue: u32) {
   spec m = code.field.modulus
 
-  claim residue_of(code.field_damage(frame), m)
-    == residue_of(code.remainder_by(frame, m), m) ^ u64(code.mark_residue)
-  claim (residue_of(code.field_damage(frame), m) == 0) == (code.field_damage(frame) == 0)
-  claim (code.field_damage(frame) == 0)
-    == (residue_of(code.remainder_by(frame, m), m) == code.mark_residue)
+  require reduced(word ^ u64(residue), m) == code.remainder_by(frame, m)
 
-  algebra.sum_shifted(code.remainder_by(frame, m), code.mark.field, 64, m)
-  algebra.shift_cancels(code.field_damage(frame), 0, 64, m)
+  claim reduced(word ^ code.mark.field ^ u64(residue), m) == code.field_damage(frame)
+
+  prove word ^ code.mark.field ^ u64(residue) == word ^ u64(residue) ^ code.mark.field by bits
+  algebra.times_sum(1, word ^ u64(residue), code.mark.field, m)
+  algebra.already_reduced(code.mark.field, m)
 }
 
 proof fn dead_wire_shows_in_one(code: Code, frame: [u8]) {
