@@ -65,11 +65,11 @@ pub type Code {
   ring: Ring,
   field: Field,
   ring_divider: Multiplier,  // Divides a residue by that of x^c + 1.
-  turns: Logarithms,         // To the base x^c, which is one whole turn of the ring.
+  logarithms: Logarithms,    // To the base x^c, which is one whole turn of the ring.
   mark: Remainders,          // What a sealed frame leaves.
 }
   claim @ring.bits == @design.ring_bits, @field.modulus == @design.field
-  claim @turns.base_exponent == @ring.bits, @turns.modulus == @field.modulus
+  claim @logarithms.base_exponent == @ring.bits, @logarithms.modulus == @field.modulus
   claim @ring_divider.modulus == @field.modulus
   claim times(
     residue_of(reduced(@ring.modulus(), @field.modulus), @field.modulus),
@@ -153,7 +153,7 @@ pub fn Code.new(
     ring,
     field,
     ring_divider: field.divider(field.residue(ring.polynomial())),
-    turns: Logarithms.new(field, checked.ring_bits),
+    logarithms: Logarithms.new(field, checked.ring_bits),
     mark,
   }
 }
@@ -270,7 +270,7 @@ pub fn Code.rejects_bit_slip(self) -> Bool {
     }
   } by {
     prove every kind: Slip {
-      if kind.turns(sent, arrived, @frame_bits(), @order) { @is_unexplained(arrived) }
+      if kind.describes(sent, arrived, @frame_bits(), @order) { @is_unexplained(arrived) }
     } by {
       slip_decides_the_answer(self, kind, sent, arrived)
     }

@@ -27,20 +27,20 @@ simd fn Code.scan(self, frame: [u8]) -> Syndrome {
     }
   }
 
-  odd_bits = @frame_bits() % 64
-  if odd_bits > 0 {
-    tail = wire.first_bits(frame, 8 * words, odd_bits, @order)
+  tail_bits = @frame_bits() % 64
+  if tail_bits > 0 {
+    tail = wire.first_bits(frame, 8 * words, tail_bits, @order)
     proof {
-      wire.word_goes_in(tail, frame, 64 * words, odd_bits, @order, @ring.modulus())
-      wire.word_goes_in(tail, frame, 64 * words, odd_bits, @order, @field.modulus)
-      tail_joins_word(ring, tail, odd_bits, @ring.modulus())
-      tail_joins_word(word ^ u64(residue), tail, odd_bits, @field.modulus)
+      wire.word_goes_in(tail, frame, 64 * words, tail_bits, @order, @ring.modulus())
+      wire.word_goes_in(tail, frame, 64 * words, tail_bits, @order, @field.modulus)
+      tail_joins_word(ring, tail, tail_bits, @ring.modulus())
+      tail_joins_word(word ^ u64(residue), tail, tail_bits, @field.modulus)
     }
 
-    ring = @ring.shift_in(ring >> (64 - odd_bits), (ring <<% odd_bits) | tail)
+    ring = @ring.shift_in(ring >> (64 - tail_bits), (ring <<% tail_bits) | tail)
     field = word ^ u64(residue)
-    residue = @field.residue(field >> (64 - odd_bits))
-    word = (field <<% odd_bits) | tail
+    residue = @field.residue(field >> (64 - tail_bits))
+    word = (field <<% tail_bits) | tail
   }
 
   // Whether or not there was a partial word, the whole frame has now gone in.

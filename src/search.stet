@@ -22,8 +22,9 @@ inline fn Code.burst_behind(self, syndrome: Syndrome, damage: ProofOnly<Remainde
     burst_shows_in_both(self, burst, damage)
   }
 
-  // A burst that's short enough can't be a multiple of either polynomial. The mark makes all zeros
-  // and all ones look like one that is.
+  // A burst that's short enough to mend isn't a multiple of either polynomial, so it changes both
+  // remainders. With `reject_dead_wire`, frames of all zeros and all ones stop here, since the mark
+  // is chosen so that each of them differs from it in just one.
   if syndrome.ring == 0 or syndrome.residue == 0 { fail :not_a_burst }
 
   trapped = @ring.trap(syndrome.ring, @design.burst_bits) else fail :not_a_burst
@@ -37,7 +38,7 @@ inline fn Code.burst_behind(self, syndrome: Syndrome, damage: ProofOnly<Remainde
 
   // Each turn moves the burst c bits toward the frame's first bit, which it mustn't pass.
   latest_start = @frame_bits() - offset - length
-  least_turns = @turns.find(power, latest_start / @ring.bits)
+  least_turns = @logarithms.find(power, latest_start / @ring.bits)
   prove every burst: Burst {
     if @causes(burst, damage) {
       least_turns is some(turns)
@@ -63,6 +64,7 @@ inline fn Code.burst_behind(self, syndrome: Syndrome, damage: ProofOnly<Remainde
 fn Code.dead_wire_or(self, otherwise: FrameError, frame: [u8]) -> FrameError {
   require frame.size == @frame_bytes()
 
-  is_dead = @design.reject_dead_wire and wire.is_dead(frame, @frame_bits(), @burst_bits(), @order)
+  is_dead = @design.reject_dead_wire
+    and wire.is_nearly_constant(frame, @frame_bits(), @burst_bits(), @order)
   if is_dead { :dead_wire } else { otherwise }
 }

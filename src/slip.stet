@@ -22,8 +22,9 @@ pub const kinds: [Slip; 8] = [
   Slip { is_late: false, first: true, last: true },
 ]
 
-// The frame that was sent is a late reading of one that arrives early.
-pub spec fn Slip.turns(self, sent: [u8], arrived: [u8], count: Int, order: BitOrder) -> Bool {
+// Whether this slip makes `sent` into `arrived`. If a frame arrives early, the one that was sent is
+// a late reading of it.
+pub spec fn Slip.describes(self, sent: [u8], arrived: [u8], count: Int, order: BitOrder) -> Bool {
   (earlier, later) = if @is_late { (sent, arrived) } else { (arrived, sent) }
   is_one_bit_late(earlier, later, count, order)
     and @first == (bit_at(earlier, 0, order) == 1)

@@ -160,7 +160,7 @@ pub fn first_bits(frame: [u8], byte: Size, count: Int, order: BitOrder) -> u64 {
 }
 
 // Whether a frame's first bits are all 0 or all 1, apart from at most one run of `burst_bits`.
-pub fn is_dead(frame: [u8], count: Size, burst_bits: Size, order: BitOrder) -> Bool {
+pub fn is_nearly_constant(frame: [u8], count: Size, burst_bits: Size, order: BitOrder) -> Bool {
   require count <= 8 * frame.size
   claim result
     == (is_nearly_all(frame, 0, count, burst_bits, order)
@@ -174,9 +174,9 @@ fn nearly_repeats(frame: [u8], level: u8, count: Size, burst_bits: Size, order: 
   require count <= 8 * frame.size, level == 0 or level == 0xff
   claim result == is_nearly_all(frame, u64(level & 1), count, burst_bits, order)
 
-  // The run may as well start at the first odd bit. Any odd bit after it has to be a spare one.
-  first = next_odd_bit(frame, level, 0, order)
-  later = next_odd_bit(frame, level, first + burst_bits, order)
+  // The run may as well start at the first bit that differs. Only a spare bit may differ after it.
+  first = next_differing_bit(frame, level, 0, order)
+  later = next_differing_bit(frame, level, first + burst_bits, order)
   prove if later >= count {
     is_all_outside(frame, u64(level & 1), count, first, first + burst_bits, order)
   }
@@ -186,7 +186,7 @@ fn nearly_repeats(frame: [u8], level: u8, count: Size, burst_bits: Size, order: 
 
 // The position of the first bit from `from` on that differs from the level, or else the buffer's
 // end.
-fn next_odd_bit(frame: [u8], level: u8, from: Int, order: BitOrder) -> Size {
+fn next_differing_bit(frame: [u8], level: u8, from: Int, order: BitOrder) -> Size {
   require from >= 0, level == 0 or level == 0xff
   claim result <= 8 * frame.size
   claim every at in from..result { bit_at(frame, at, order) == u64(level & 1) }
@@ -196,16 +196,16 @@ fn next_odd_bit(frame: [u8], level: u8, from: Int, order: BitOrder) -> Size {
 
   byte = from / 8
   if byte >= frame.size { return 8 * frame.size }
-  odd = in_memory_order(frame[byte] ^ level, order) & (u8(0xff) >> (from % 8))
-  proof byte_shows_odd_bit(frame, level, byte, from % 8, order)
-  if odd != 0 { return 8 * byte + odd.leading_zeros() }
+  differing = in_memory_order(frame[byte] ^ level, order) & (u8(0xff) >> (from % 8))
+  proof byte_shows_differing_bit(frame, level, byte, from % 8, order)
+  if differing != 0 { return 8 * byte + differing.leading_zeros() }
 
   rest = frame[byte + 1..]
   found = byte + 1 + (rest.find_where(later => later != level) else rest.size)
   proof bytes_show_level(frame, level, byte + 1, found, order)
   if found == frame.size { return 8 * found }
 
-  proof byte_shows_odd_bit(frame, level, found, 0, order)
+  proof byte_shows_differing_bit(frame, level, found, 0, order)
   8 * found + in_memory_order(frame[found] ^ level, order).leading_zeros()
 }
 

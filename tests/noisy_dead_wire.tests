@@ -92,7 +92,7 @@ test "a sealed frame is mended even if its burst makes it look like a dead wire 
   expect frame == sent
 }
 
-// README.md and NOTES.md quote the first code's counts.
+// README.md quotes the first code's counts.
 test "no burst makes a dead wire clean or unmendable, and few make it a frame that's mended" {
   (code, order, frames, mended) = each(
     (shed_code(), BitOrder.low_first, 29_182, 174),

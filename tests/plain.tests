@@ -62,11 +62,11 @@ pub fn sealed_remainders(frame_bits: Int, ring_bits: Int, field: u64) -> (Int, I
 }
 
 // Whether the bits are all alike, apart from at most one burst, which is measured from its first
-// odd bit to its last.
+// bad bit to its last.
 pub fn looks_dead(bits: [Bool], burst_bits: Int) -> Bool {
-  [false, true].any(odd => {
-    first = bits.find(odd) else return true
-    last = bits.find_last_where(bit => bit == odd) else first
+  [false, true].any(bad => {
+    first = bits.find(bad) else return true
+    last = bits.find_last_where(bit => bit == bad) else first
     last - first + 1 <= burst_bits
   })
 }

@@ -5,16 +5,22 @@ part of wire
 
 // How many bits of a byte come before the first that differs from the level, if the first few are
 // skipped.
-spec fn first_odd(byte: u8, level: u8, skipped: Int, order: BitOrder) -> Int {
+spec fn first_differing(byte: u8, level: u8, skipped: Int, order: BitOrder) -> Int {
   require 0 <= skipped < 8
 
   (in_memory_order(byte ^ level, order) & (u8(0xff) >> skipped)).leading_zeros()
 }
 
-proof fn byte_shows_odd_bit(frame: [u8], level: u8, byte: Int, skipped: Int, order: BitOrder) {
+proof fn byte_shows_differing_bit(
+  frame: [u8],
+  level: u8,
+  byte: Int,
+  skipped: Int,
+  order: BitOrder,
+) {
   require 0 <= byte < frame.size, 0 <= skipped < 8, level == 0 or level == 0xff
 
-  spec first = first_odd(frame[byte], level, skipped, order)
+  spec first = first_differing(frame[byte], level, skipped, order)
 
   claim skipped <= first <= 8
   claim every at in 8 * byte + skipped..8 * byte + first {
@@ -39,7 +45,7 @@ proof fn bytes_show_level(frame: [u8], level: u8, from: Int, to: Int, order: Bit
 
 proof fn byte_shows_in_bit(byte: u8, level: u8, skipped: Int, at: Int, order: BitOrder) {
   require 0 <= skipped <= at < 8, level == 0 or level == 0xff
-  claim if at < first_odd(byte, level, skipped, order) {
+  claim if at < first_differing(byte, level, skipped, order) {
     bit_of_byte(byte, at, order) == u64(level & 1)
   } by bits
 }
@@ -47,7 +53,7 @@ proof fn byte_shows_in_bit(byte: u8, level: u8, skipped: Int, at: Int, order: Bi
 proof fn first_difference(byte: u8, level: u8, skipped: Int, order: BitOrder) {
   require 0 <= skipped < 8, level == 0 or level == 0xff
 
-  spec first = first_odd(byte, level, skipped, order)
+  spec first = first_differing(byte, level, skipped, order)
 
   claim skipped <= first <= 8 by bits
   claim if first < 8 { bit_of_byte(byte, first, order) != u64(level & 1) } by bits

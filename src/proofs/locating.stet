@@ -79,17 +79,17 @@ proof fn power_gives_turns(
 
   require code.splits_into(damage, trapped, power), turns >= 0
 
-  claim (code.turns.power(turns) == power) == (damage.field == left)
+  claim (code.logarithms.power(turns) == power) == (damage.field == left)
 
   (pattern, remainder) = (trapped.pattern, damage.field)
   known = residue_of(shifted(pattern, trapped.offset, m), m)
-  prove code.turns.power(turns) == residue_of(shifted(1, turns * code.ring.bits, m), m)
+  prove code.logarithms.power(turns) == residue_of(shifted(1, turns * code.ring.bits, m), m)
   residues_multiply(pattern, trapped.offset, turns * code.ring.bits, m)
   if remainder == left {
     field_sees_every_pattern(code, pattern, trapped.offset)
-    algebra.factor_cancels(known, power, code.turns.power(turns), m)
+    algebra.factor_cancels(known, power, code.logarithms.power(turns), m)
     algebra.already_reduced(power, m)
-    algebra.already_reduced(code.turns.power(turns), m)
+    algebra.already_reduced(code.logarithms.power(turns), m)
   } else {
     algebra.shift_cancels(remainder, left, 64, m)
     algebra.shift_cancels(residue_of(remainder, m), residue_of(left, m), 64, m)
@@ -118,11 +118,11 @@ proof fn search_finds_burst(
   spec turns = code.turns_to(burst)
 
   require code.causes(burst, damage), code.splits_into(damage, trapped, power)
-  require tried >= 0, code.turns.has_none_below(tried, power)
+  require tried >= 0, code.logarithms.has_none_below(tried, power)
 
   claim burst.pattern == trapped.pattern
   claim tried * code.ring.bits + trapped.offset <= code.power_of(burst)
-  claim if code.turns.power(tried) == power {
+  claim if code.logarithms.power(tried) == power {
     tried * code.ring.bits + trapped.offset == code.power_of(burst)
   }
 
@@ -139,7 +139,7 @@ proof fn search_finds_burst(
   }
 
   prove turns >= 0 and turns * code.ring.bits + trapped.offset == code.power_of(burst)
-  prove code.turns.power(turns) == power by {
+  prove code.logarithms.power(turns) == power by {
     power_gives_turns(code, damage, trapped, power, turns)
   }
 
@@ -149,7 +149,7 @@ proof fn search_finds_burst(
 // This is where the frame mustn't be too long.
 proof fn powers_differ(code: Code, few: Int, many: Int) {
   require 0 <= few < many, many * code.ring.bits < code.frame_bits()
-  claim code.turns.power(few) != code.turns.power(many)
+  claim code.logarithms.power(few) != code.logarithms.power(many)
 
   (bits, m) = (code.ring.bits, code.field.modulus)
   mul_nonnegative(bits, few)
@@ -166,11 +166,11 @@ proof fn found_burst_is_the_cause(
   trapped: Trapped,
   turns: Size,
 ) {
-  require code.splits_into(damage, trapped, code.turns.power(turns))
+  require code.splits_into(damage, trapped, code.logarithms.power(turns))
   require burst.pattern == trapped.pattern, burst.length == u64(burst.pattern).bit_width()
   require code.power_of(burst) == turns * code.ring.bits + trapped.offset
   claim code.causes(burst, damage)
 
-  power_gives_turns(code, damage, trapped, code.turns.power(turns), turns)
+  power_gives_turns(code, damage, trapped, code.logarithms.power(turns), turns)
   ring_ignores_turns(code, trapped, turns)
 }

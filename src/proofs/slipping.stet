@@ -13,7 +13,7 @@ pub proof fn slip_adds_its_damage(
   spec mark = register_after(sent, count, order, m)
   spec left = register_after(arrived, count, order, m)
 
-  require count >= 1, m >= 2, m & 1 == 1, slip.turns(sent, arrived, count, order)
+  require count >= 1, m >= 2, m & 1 == 1, slip.describes(sent, arrived, count, order)
 
   claim left ^ mark == slip.damage(mark, shifted(1, count, m), m)
 
@@ -44,7 +44,7 @@ pub spec fn Slip.of(self, sent: [u8], count: Size, order: BitOrder) -> [u8] {
     @last == (bit_at(sent, count - 1, order) == 1)
   }
 
-  claim @turns(sent, result, count, order)
+  claim @describes(sent, result, count, order)
 
   if @is_late {
     arrived = wire.moved(sent, 1, count - 1, @last, count, order)

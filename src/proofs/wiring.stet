@@ -34,7 +34,7 @@ proof fn power_is_a_bit(power: Int, bits: Int) {
 }
 
 proof fn slip_decides_the_answer(code: Code, kind: Slip, sent: [u8], arrived: [u8]) {
-  require code.is_sealed(sent), kind.turns(sent, arrived, code.frame_bits(), code.order)
+  require code.is_sealed(sent), kind.describes(sent, arrived, code.frame_bits(), code.order)
   claim code.is_unexplained(arrived) == code.rejects(code.damage_from(kind))
 
   whole_frame_in_ring(code)
