@@ -14,7 +14,7 @@ must terminate
 
 part src/scan, src/search, src/wiring_faults, src/terms
 part src/proofs/scanning, src/proofs/sealing, src/proofs/locating, src/proofs/mending
-part src/proofs/marking, src/proofs/detecting, src/proofs/wiring
+part src/proofs/marking, src/proofs/detecting, src/proofs/wiring_fault_answers
 
 import ./src/algebra { is_reduced, reduced, shifted, times }
 import ./src/design { Design }

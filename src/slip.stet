@@ -3,7 +3,7 @@
 // Reading n bits late multiplies them by x, drops a bit at x^n and adds one at x^0. Every sealed
 // frame leaves the mark, so the damage depends on those two bits alone.
 
-part proofs/slipping
+part proofs/slip_damage
 
 import ./algebra { is_reduced, shifted }
 import ./wire { BitOrder, bit_at, is_one_bit_late, register_after }

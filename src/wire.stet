@@ -1,7 +1,8 @@
 // Reads and flips a frame's bits by their position on the wire. In a number, the bit that was sent
 // last is the lowest.
 
-part proofs/bits, proofs/registers, proofs/damage, proofs/levels, proofs/faults
+part proofs/bits, proofs/registers, proofs/damage, proofs/levels
+part proofs/inverted_and_late_remainders, proofs/flipped_and_moved_frames
 
 import ./algebra { reduced, shifted, times_x }
 

@@ -1,4 +1,4 @@
-// Why a code can tell what becomes of inverted or slipped frames without being given one.
+// Why `rejects_inverted` and `rejects_bit_slip` are right, though neither is given a frame.
 
 part of firecode
 
