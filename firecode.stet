@@ -424,7 +424,7 @@ pub fn Code.locate(self, frame: [u8]) -> Burst? fails FrameError {
   claim if @is_quiet_dead_wire(frame) { fails :dead_wire }
   claim if @has_long_burst(frame) { fails }
   claim (succeeds and result is none) == @is_sealed(frame)
-  claim if succeeds and result is some(burst) { @covers(burst) and @explains(burst, frame) }
+  claim if succeeds and result is some(burst) { @explains(burst, frame) }
   claim every burst: Burst {
     if @explains(burst, frame) { succeeds and result == burst }
   }

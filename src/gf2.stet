@@ -141,10 +141,7 @@ pub fn is_irreducible(modulus: Modulus) -> Bool {
 pub fn period(modulus: Modulus) -> Size? {
   claim (result is not none) == algebra.is_field(modulus)
   claim if result is some(shifts) { 1 <= shifts < 1 << max_degree }
-  claim if result is some(shifts) {
-    algebra.is_field(modulus) and algebra.is_period(shifts, modulus)
-  }
-
+  claim if result is some(shifts) { algebra.is_period(shifts, modulus) }
   claim never panics
   claim terminates
 

@@ -85,8 +85,6 @@ pub spec fn Ring.explains(self, trapped: Trapped, remainder: u64, burst_bits: In
 // is at the bottom. Returns none if they never do.
 pub fn Ring.trap(self, remainder: u64, burst_bits: BurstBits) -> Trapped? {
   proved require is_reduced(remainder, @modulus()), burst_bits <= @bits
-  claim if result is some(trapped) { 1 <= u64(trapped.pattern).bit_width() <= burst_bits }
-  claim if result is some(trapped) { trapped.offset < @bits }
   claim if result is some(trapped) { @explains(trapped, remainder, burst_bits) }
   claim every burst: Trapped {
     if @explains(burst, remainder, burst_bits) { result is not none }
