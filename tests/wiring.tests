@@ -138,6 +138,24 @@ test "the answers depend on the size of the data, and not on the bit order" {
   expect slipping.size == 30 and slipping[..3] == [54, 82, 85]
 }
 
+fn sizes_that_reject_both(burst_bits: Int) -> List<Int> {
+  var sizes = List<Int>()
+  for size in 1..=256 {
+    code = Code.for_data(size, burst_bits, reject_dead_wire: true)
+    if code.rejects_inverted() and code.rejects_bit_slip() { sizes.push(size) }
+  }
+
+  sizes
+}
+
+// README.md quotes these.
+test "for short bursts, the sizes that answer both questions with true are few and far apart" {
+  (burst_bits, count) = each((1, 0), (4, 62), (8, 216), (12, 256))
+  sizes = sizes_that_reject_both(burst_bits)
+  expect sizes.size == count
+  if burst_bits == 4 { expect sizes.first_where(size => size >= 171) == 171 + 52 }
+}
+
 test "a receiver that mends less can reject a swapped pair" {
   polynomials = Polynomials { ring_bits: 15, field: 0x11d }
   (burst_bits, rejects) = each((6, false), (5, true))
