@@ -17,26 +17,13 @@ None.
 11. When a code says that it rejects inverted frames, or slipped ones, none ever comes back as a clean or a mended frame. When it says that it doesn't, some such frame really does get through.
 
 ## Other rules
-- A frame's length includes its check bits. It's counted in bits, as a burst is.
-- A designed burst is one that's to be mended. Its length b is up to 32 bits, and the length d to detect is from b to 64 - b, so that each remainder fits in one machine word. Left out, d is b.
+README.md gives most of them. These are the rest.
 - `:burst_out_of_range` is checked first, and `:detect_out_of_range` straight after it.
-- A code with a ring of c bits detects c - b + 1. With a caller's own polynomials, that may be more than d.
-- The package chooses the polynomials, unless the caller names them. Either way, a frame that's too long for them is refused.
-- The package chooses x^(b + d - 1) + 1, and the lowest primitive polynomial of the least degree, from b up, that covers the frame. Both ends choose separately, so that choice is part of the wire format.
-- A caller's own polynomials can have a ring of b + d - 1 to 63 bits and a field of degree b to 32. The field's needn't be primitive.
-- A frame with no room for a data bit is refused at setup. So are polynomials whose check bits fill their longest frame, as `:no_room_for_data`.
-- A refusal that blames the frame's length names the nearest length that's accepted.
-- `Code.for_data` gives the refusals that don't blame the frame's length first, and `:no_room_for_data` is one of those. Polynomials with room for a bit of data, but not for a byte in a frame of whole bytes, fail with `:data_out_of_range(0)`.
-- A frame needn't be whole bytes. The spare bits of its last byte are ignored, and left alone.
-- A burst's length runs from its first bad bit to its last, and the bits between may be good.
-- A burst that wraps from the end of a frame to its start falls outside the frame.
-- A rejected frame is tallied under `wrong_size`, `dead_wire`, or `unmendable` for the other two errors. `rejected` is their sum.
-- With `reject_dead_wire`, a frame fails with `:dead_wire` just if it can't be mended, and its bits are all 0 or all 1 apart from at most one burst of up to b bits, whatever d is. Its spare bits are ignored, and `:wrong_size` comes first. A burst that's too long to mend can leave such a frame, which then counts as a dead wire.
-- A dead wire's burst is measured as any other is, in the wire's bit order. It can fall in the check bits, but doesn't wrap from the end to the start.
-- If only one end has `reject_dead_wire`, and their polynomials are the same, every undamaged frame is rejected, even if they were designed for different bursts.
-- `reject_dead_wire` costs no data bits. With it, a ring of 1 bit covers a frame one bit shorter, and the package's choice and the lengths that refusals name follow that limit.
-- An inverted frame is a sealed one with all of its bits flipped. A slipped one is read one bit late or one bit early. Late, its first bit is lost, and either bit may follow its last. Early, either bit may come first, and its last is lost.
-- `rejects_inverted` and `rejects_bit_slip` go by the wire's bit order, ignore spare bits, and are about frames with no other damage. Any error counts as a rejection, even `:dead_wire`.
+- Polynomials whose check bits fill their longest frame are refused as `:no_room_for_data`. `Code.for_data` gives that refusal before it looks at the size of the data.
+- If the polynomials have room for a bit of data, but not for a byte in a frame of whole bytes, `Code.for_data` fails with `:data_out_of_range(0)`.
+- A refusal that blames the frame's length names the nearest length that's accepted. That allows for the shorter frame that a ring of 1 bit covers with `reject_dead_wire`.
+- A correction that would wrap from the end of a frame to its start counts as falling outside the frame.
+- A frame that's read one bit late loses its first bit, and either bit may follow its last. One that's read early loses its last, and either bit may come first.
 
 ### How the check bits are made
 This is the wire format, so it can never change. Polynomials are over GF(2), and in hex, bit i is the coefficient of x^i. A frame of n bits is a polynomial whose first bit on the wire is the coefficient of x^(n - 1). The ring is x^c + 1, the field is p, of degree m, and the check bits are the frame's last c + m.
