@@ -36,7 +36,7 @@ proof fn drop_last_bit(word: u64, frame: [u8], start: Int, count: Int, order: Bi
   }
 }
 
-// Remainders adds its own remainder to the frame's.
+// Damage adds its own remainder to the frame's.
 pub proof fn flip_adds_its_remainder(
   a: [u8],
   b: [u8],
