@@ -311,7 +311,6 @@ pub fn Code.seal(self, edit frame: [u8]) fails FrameError {
   added = @field.residue(syndrome.ring)
   multiple = u64(@ring_divider.times(syndrome.residue ^ added))
   proof {
-    prove added == residue_of(reduced(syndrome.ring, @field.modulus), @field.modulus)
     remainder = @field_damage(frame)
     multiple_clears_the_field(self, syndrome.ring, remainder, syndrome.residue ^ added, multiple)
     multiple_clears_the_ring(self, syndrome.ring, multiple)
@@ -330,6 +329,7 @@ pub fn Code.seal(self, edit frame: [u8]) fails FrameError {
     flip_stays_in_check_bits(self, old frame, halfway, frame, multiple, @ring.bits)
     data_bytes_are_kept(self, old frame, frame)
     if @is_sealed(old frame) {
+      // A sealed frame has nothing to clear, so neither flip has any bits.
       prove syndrome.ring == 0 and multiple == 0
       wire.flipping_nothing_changes_nothing(old frame, halfway, last, @order)
       wire.flipping_nothing_changes_nothing(halfway, frame, last - @ring.bits, @order)

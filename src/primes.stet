@@ -22,10 +22,9 @@ pub fn factors(number: Int) -> List<Int> {
 
   var primes = List<Int>(), rest = number, candidate = 2
   while candidate * candidate <= rest {
-    invariant 1 <= rest <= number, 2 <= candidate <= 1 << 16
+    // The smaller divisors have been divided out, so each one that's found is prime.
+    invariant has_no_divisor_below(candidate, rest), every prime in primes { is_prime(prime) }
     invariant product_of(primes) * rest == number
-    invariant every prime in primes { is_prime(prime) }
-    invariant has_no_divisor_below(candidate, rest)
     decreases rest + (1 << 16) - candidate
 
     proof try_divisor(candidate, rest)

@@ -90,7 +90,6 @@ proof fn flipping_bytes_flips_bits(
   require has_flipped_bytes(a, b, from, pattern, last, order)
   claim differ_by(a, b, pattern, last, order)
 
-  next_byte(pattern, last + 1 - 8 * from)
   prove every at in 0..8 * a.size {
     bit_at(b, at, order) == bit_at(a, at, order) ^ coefficient(pattern, last - at)
   } by {

@@ -72,7 +72,6 @@ pub proof fn try_prime(goal: Int, n: Int, prime: Int, others: Int) {
   division_is_unique(n, prime, others * tried, 0)
   if (n / prime) % goal == 0 {
     smaller = (n / prime) / goal
-    prove n / prime == goal * smaller
     cancel(prime, others, smaller * spare)
   } else {
     if excess % prime == 0 { division_is_unique(n, prime, goal * (excess / prime), 0) }

@@ -25,7 +25,6 @@ proof fn degree_of_quotient(p: u64, f: u64) {
     degree_of_quotient(p >> 1, f)
     append_bit(quotient(p >> 1, f), carry(reduced(p >> 1, f), f))
     first_carry(p, f)
-    compare_degrees(p >> 1, f)
     if is_reduced(p >> 1, f) { already_reduced(p >> 1, f) }
   }
 }

@@ -68,7 +68,6 @@ proof fn x_comes_back(f: u64, degree: Int) {
     horner(1, f, 0b10)
     x_divides_its_multiples(reduced(f >> 1, 0b10), f)
     prove reduced(f, 0b10) == 0
-    prove f == 0b10
   }
 }
 

@@ -152,10 +152,8 @@ proof fn powers_differ(code: Code, few: Int, many: Int) {
   claim code.logarithms.power(few) != code.logarithms.power(many)
 
   (bits, m) = (code.ring.bits, code.field.modulus)
-  mul_nonnegative(bits, few)
   design.field_has_not_repeated(code.design, many - few)
   algebra.shifts_add(1, bits * (many - few), bits * few, m)
-  algebra.shift_cancels(shifted(1, bits * (many - few), m), 1, bits * few, m)
   algebra.shift_cancels(shifted(1, bits * many, m), shifted(1, bits * few, m), 64, m)
 }
 

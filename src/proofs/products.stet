@@ -227,6 +227,5 @@ pub proof fn times_ring(a: u64, bits: Int, m: u64) {
   require 1 <= bits <= 63
   claim times(a, ring_of(bits), m) == shifted(a, bits, m) ^ a
 
-  times_sum(a, u64(1) <<% bits, 1, m)
   times_shifted_word(a, 1, bits, m)
 }

@@ -30,10 +30,6 @@ proof fn drop_last_bit(word: u64, frame: [u8], start: Int, count: Int, order: Bi
   require 0 < count <= 64, holds_bits(word, frame, start, count, order)
   claim holds_bits(word >> 1, frame, start, count - 1, order)
   claim bit_at(frame, start + count - 1, order) == algebra.times_low_bit(1, word)
-
-  prove every at in 0..count - 1 {
-    bit_at(frame, start + at, order) == coefficient(word >> 1, count - 2 - at)
-  }
 }
 
 // Damage adds its own remainder to the frame's.
@@ -124,7 +120,6 @@ proof fn difference_goes_in(
     == register_after(a, at + 1, order, m)
       ^ (times_x(difference, m) ^ coefficient(pattern, last - at))
 
-  flipped_bit(a, b, pattern, last, at, order)
   algebra.sum_times_x(before, difference, m)
   algebra.regroup(
     times_x(before, m),

@@ -192,12 +192,6 @@ spec fn Ring.has_every_trap(self, untried: u64, remainder: u64, burst_bits: Burs
   }
 }
 
-proof fn width_by_shift(a: u64, width: Int) {
-  require 0 <= width < 64
-  claim (a >> width == 0) == (a.bit_width() <= width) by bits
-  claim if a.bit_width() <= 32 { a < 1 << 32 } by bits
-}
-
 proof fn burst_is_trapped(ring: Ring, burst: Trapped, remainder: u64, burst_bits: BurstBits) {
   require ring.explains(burst, remainder, burst_bits), burst_bits <= ring.bits
   claim ring.traps_at(burst.offset, remainder, burst_bits)
@@ -230,9 +224,7 @@ proof fn try_lowest_one(ring: Ring, untried: u64, remainder: u64, burst_bits: Bu
   }
 
   lowest_one_is_cleared(untried, remainder, 0)
-  algebra.compare_degrees(remainder, ring.modulus())
   rotation_divides(ring, remainder, offset)
-  width_by_shift(register, burst_bits)
 }
 
 proof fn lowest_one_is_cleared(ones: u64, whole: u64, at: Int) {
@@ -277,7 +269,6 @@ pub proof fn ring_tells_bursts_apart(
   (low, high) = if a_offset <= b_offset { (a, b) } else { (b, a) }
   (offset, gap) = (min(a_offset, b_offset), (a_offset - b_offset).abs())
   algebra.compare_degrees(a, m)
-  algebra.compare_degrees(b, m)
   prove is_reduced(a, m) and is_reduced(b, m)
   algebra.shifts_add(high, gap, offset, m)
   algebra.shift_cancels(shifted(high, gap, m), low, offset, m)
@@ -328,6 +319,7 @@ proof fn two_turns_cancel(pairs: Int, rest: Int, bits: RingBits) {
   if pairs > 0 {
     two_turns_cancel(pairs - 1, rest, bits)
     prove ones(2 * bits, m) == 0 by {
+      // Two turns of ones are one turn, shifted by a turn, and then another.
       algebra.ones_join(bits, bits, m)
 
       // The first turn's ones come round onto the second's.
